@@ -1,0 +1,68 @@
+// A move is a few steps, one after another. Lengths are counted in beats and never in seconds, so
+// that a move can be danced to any tune that leaves the body enough time.
+import ./body { Gesture, Pace, Part, can_swing, easiest_pace, idle_gesture }
+import ./pulse { Period, shortest_period }
+
+pub const most_steps = 3
+
+pub type Beats = Int where it == 1 or it == 2 or it == 4
+
+// The lead and its partner are danced at the same time. If both need one part, the lead gets it.
+pub data Step { lead: Gesture, partner: Gesture? = none, beats: Beats }
+
+pub data Move { steps: List<Step> } where 1 <= steps.size <= most_steps
+
+// Just keeping time, which the bird does between its moves.
+pub fn groove() -> Move {
+  claim every period: Period { result.fits(period) }
+
+  Move { steps: [Step { lead: :nod, beats: 4 }] }
+}
+
+pub fn Step.gesture_of(self, part: Part) -> Gesture {
+  if @lead.part == part { return @lead }
+  if @partner is some(partner) and partner.part == part { return partner }
+  idle_gesture(part)
+}
+
+pub fn Step.gestures(self) -> List<Gesture> {
+  if @partner is some(partner) { [@lead, partner] } else { [@lead] }
+}
+
+pub fn Step.fits(self, period: Period) -> Bool {
+  claim result == every part: Part { @gesture_of(part).quickest_ms <= @beats * period }
+
+  Part.all.all(part => @gesture_of(part).quickest_ms <= @beats * period)
+}
+
+// In a step that fits, every part has a pace at which it can finish all its swings.
+pub fn Step.pace_of(self, part: Part, period: Period) -> Pace {
+  proved require @fits(period)
+  claim can_swing(@gesture_of(part), result, @beats, period)
+  claim never panics
+
+  easiest_pace(@gesture_of(part), @beats, period) else panic("one swing can fill the step")
+}
+
+// Whether the body can finish this move at this tempo.
+pub fn Move.fits(self, period: Period) -> Bool { @steps.all(step => step.fits(period)) }
+
+pub fn Move.beats(self) -> Int {
+  claim 1 <= result <= 12
+
+  @steps.sum(step => Int(step.beats))
+}
+
+pub fn Move.gestures(self) -> List<Gesture> { @steps.flat_map(step => step.gestures()) }
+
+// The most beats a minute at which the move fits, or none if it fits at any tempo.
+pub fn Move.top_tempo(self) -> Int? {
+  var period = shortest_period
+  for step in @steps {
+    for part in Part.all {
+      period = max(period, step.gesture_of(part).quickest_ms.ceil_div(step.beats))
+    }
+  }
+
+  if period == shortest_period { none } else { 60_000 / period }
+}

@@ -1,0 +1,13 @@
+// Moves that the tests share.
+import ./moves { Move, Step }
+
+// This fits at any tempo.
+pub const stomps = Move { steps: [Step { lead: :stomp, beats: 4 }] }
+
+// So does this.
+pub const fanned_bows = Move { steps: [Step { lead: :bow, partner: :fan, beats: 4 }] }
+
+// The twirl needs 900 ms, so a beat has to last 450.
+pub const twirl_and_hop = Move {
+  steps: [Step { lead: :twirl, beats: 2 }, Step { lead: :hop, partner: :quiver, beats: 1 }],
+}
