@@ -1,5 +1,6 @@
 // A move is a few steps, one after another. Lengths are counted in beats and never in seconds, so
 // that a move can be danced to any tune that leaves the body enough time.
+import json { Json }
 import ./body { Gesture, Pace, Part, can_swing, easiest_pace, idle_gesture }
 import ./pulse { Period, shortest_period }
 
@@ -11,6 +12,7 @@ pub type Beats = Int where it == 1 or it == 2 or it == 4
 pub data Step { lead: Gesture, partner: Gesture? = none, beats: Beats }
 
 pub data Move { steps: List<Step> } where 1 <= steps.size <= most_steps
+pub Move is Json
 
 // Just keeping time, which the bird does between its moves.
 pub fn groove() -> Move {
