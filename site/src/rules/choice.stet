@@ -1,0 +1,82 @@
+// How the bird decides what to dance next.
+import random { Rng }
+import ./invention { invent }
+import ./memory { Memory }
+import ./moves { Move, groove }
+import ./pulse { Period }
+
+// The bird is bored of a move that has been this many of its recent ones.
+pub const repeats_that_bore = 3
+const recent_moves = 8
+
+// The moves that it has danced lately, oldest first.
+pub type Boredom { recent: List<Move> = [] }
+
+pub fn Boredom.new() -> Boredom { Boredom {} }
+
+pub fn Boredom.note(edit self, move: Move) {
+  @recent.push(move)
+  if @recent.size > recent_moves { _ = @recent.remove(0) }
+}
+
+pub fn Boredom.repeats(self, move: Move) -> Size { @recent.count(other => other == move) }
+
+pub fn Boredom.is_bored_of(self, move: Move) -> Bool { @repeats(move) >= repeats_that_bore }
+
+// A jam is for trying things out, and a show is for the repertoire.
+pub type Occasion = jam | show
+
+pub type Refusal = too_fast | bored
+
+// Why the bird won't dance this move now, if it won't.
+pub fn refusal(move: Move, boredom: Boredom, period: Period) -> Refusal? {
+  if not move.fits(period) { return :too_fast }
+  if boredom.is_bored_of(move) { :bored } else { none }
+}
+
+pub fn choose(
+  memory: Memory,
+  boredom: Boredom,
+  occasion: Occasion,
+  period: Period,
+  edit rng: Rng,
+) -> Move {
+  claim result.fits(period)
+  claim result == groove() or boredom.repeats(result) < repeats_that_bore
+
+  idea = recall(memory, boredom, occasion, period, edit rng) else invent(memory, period, edit rng)
+  if refusal(idea, boredom, period) is none { idea } else { groove() }
+}
+
+// Picks one of the bird's tricks, or none if it would sooner try something new.
+fn recall(
+  memory: Memory,
+  boredom: Boredom,
+  occasion: Occasion,
+  period: Period,
+  edit rng: Rng,
+) -> Move? {
+  willing = memory.tricks.keys().filter(move => refusal(move, boredom, period) is none)
+  appeals = willing.map(move => {
+    fondness = F64(memory.cheers_for(move)).sqrt() * eagerness(occasion, memory.has_learned(move))
+    fondness / F64(1 + boredom.repeats(move)).powi(2)
+  })
+
+  // As its tricks grow stale, the bird is likelier to invent.
+  total = appeals.sum()
+  if rng.chance(curiosity(occasion)) or rng.chance(0.5 / (total + 0.5)) { return none }
+  willing[try rng.weighted(appeals)]
+}
+
+table eagerness(occasion: Occasion, is_learned: Bool) -> F64 {
+  :jam  | false => 2.0
+  :jam  | true  => 1.0
+  :show | false => 0.5
+  :show | true  => 6.0
+}
+
+// How often it invents, however good its tricks are.
+table curiosity(occasion: Occasion) -> F64 {
+  :jam  => 0.5
+  :show => 0.15
+}
