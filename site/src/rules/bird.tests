@@ -1,0 +1,38 @@
+// Drums this many beats, and lets the bird act at each.
+fn drum(edit bird: Bird, beats: Int, period: Int = 500, memory: Memory = Memory()) {
+  for _ in 0..beats {
+    at = bird.ear.now + period
+    bird.advance([Sound { at, weight: 10 }], at, memory, :jam)
+  }
+}
+
+test "the bird finds the beat, keeps time for a bar, and then tries a move" {
+  var bird = Bird(1)
+  drum(edit bird, 3)
+  expect bird.dance is none
+  drum(edit bird, 4)
+  expect bird.dance?.move == groove()
+  drum(edit bird, 1)
+  experiment = bird.dance else panic("it should be dancing")
+  expect experiment.move != groove() and experiment.started == 4000
+  drum(edit bird, experiment.move.beats())
+  expect bird.dance?.move == groove()
+}
+
+test "it dances on through a pause, and stops in a silence" {
+  var bird = Bird(1)
+  drum(edit bird, 4)
+  for now in 2000..=4600 by 100 { bird.advance([], now, Memory(), :jam) }
+  expect bird.dance?.beat_end == 5000
+  bird.advance([], 4700, Memory(), :jam)
+  expect bird.dance is none
+}
+
+test "any drumming at all leaves the bird on its feet" (taps: List<(u8, u8)>) {
+  var bird = Bird(1)
+  for (gap, weight) in taps {
+    at = bird.ear.now + 6 * Int(gap)
+    bird.advance([Sound { at, weight: weight % 10 + 1 }], at, Memory(), :jam)
+    expect (bird.dance is none) == (bird.ear.pulse() is none)
+  }
+}

@@ -1,0 +1,86 @@
+// A move while it's being danced. The bird commits itself to one beat at a time, so it can bend to
+// a change of tempo, but only as far as its body allows.
+import ./body { Pace, Part }
+import ./moves { Move, Step }
+import ./pulse { Period, Pulse }
+
+pub type Dance {
+  pub readonly move: Move,
+  // The bird's estimate when it chose the move.
+  pub readonly period: Period,
+  pub readonly started: Int,
+  pub readonly step_index: Int = 0,
+  pub readonly beat_in_step: Int = 0,
+  pub readonly beat_start: Int,
+  pub readonly beat_end: Int,
+}
+  claim @move.fits(@period)
+  claim 0 <= @step_index < @move.steps.size
+  claim 0 <= @beat_in_step < @move.steps[@step_index].beats
+  // However the tempo has changed since, no part is swinging faster than it can.
+  claim leaves_time(@move.steps[@step_index], @period, @beat_end - @beat_start)
+
+spec fn leaves_time(step: Step, period: Period, beat_ms: Int) -> Bool {
+  step.fits(period) and every part: Part {
+    step.pace_of(part, period).half_beats * beat_ms >= 2 * step.gesture_of(part).quickest_ms
+  }
+}
+
+pub fn Dance.new(move: Move, pulse: Pulse, start: Int) -> Dance {
+  proved require move.fits(pulse.period)
+  claim result.move == move and result.period == pulse.period and result.beats_done() == 0
+
+  beat_end = end_of_beat(move.steps[0], pulse.period, start, pulse)
+  Dance { move, period: pulse.period, started: start, beat_start: start, beat_end }
+}
+
+pub fn Dance.step(self) -> Step { @move.steps[@step_index] }
+
+pub fn Dance.pace_of(self, part: Part) -> Pace { @step().pace_of(part, @period) }
+
+pub fn Dance.beats_done(self) -> Int {
+  @move.steps[..@step_index].sum(step => Int(step.beats)) + @beat_in_step
+}
+
+// The dance one beat later, or none if that was its last.
+pub fn Dance.after_beat(self, pulse: Pulse) -> Dance? {
+  claim (result is none) == (@beats_done() + 1 == @move.beats())
+  claim if result is some(next) {
+    next.move == @move and next.beats_done() == @beats_done() + 1 and next.beat_start == @beat_end
+  }
+
+  is_step_over = @beat_in_step + 1 == @step().beats
+  (step_index, beat_in_step) = if is_step_over {
+    (@step_index + 1, 0)
+  } else {
+    (@step_index, @beat_in_step + 1)
+  }
+
+  step = try @move.steps.get(step_index)
+  beat_end = end_of_beat(step, @period, @beat_end, pulse)
+  Dance { ..self, step_index, beat_in_step, beat_start: @beat_end, beat_end }
+}
+
+// Aims for the predicted beat that's about one period away, and arrives late if the body has to.
+fn end_of_beat(step: Step, chosen_at: Period, start: Int, pulse: Pulse) -> Int {
+  proved require step.fits(chosen_at)
+  claim leaves_time(step, chosen_at, result - start)
+
+  var end = pulse.beat_after(start + pulse.period / 2)
+  for part in Part.all {
+    half_beats = step.pace_of(part, chosen_at).half_beats
+    end = max(end, start + (2 * step.gesture_of(part).quickest_ms).ceil_div(half_beats))
+  }
+
+  end
+}
+
+// How many beats of the step have gone by, with the fraction.
+pub fn Dance.beats_into_step(self, now: Int) -> F64 {
+  F64(@beat_in_step) + (F64(now - @beat_start) / F64(@beat_end - @beat_start)).clamp(0.0, 1.0)
+}
+
+// How many swings a part has made in this step, with the fraction.
+pub fn Dance.swings_of(self, part: Part, now: Int) -> F64 {
+  2.0 * @beats_into_step(now) / F64(@pace_of(part).half_beats)
+}

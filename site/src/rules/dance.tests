@@ -1,0 +1,28 @@
+import ./samples { stomps, twirl_and_hop }
+
+// When each beat ends, if the move is chosen at 120 beats a minute and the pulse then changes.
+fn beat_ends(move: Move, later: Pulse) -> List<Int> {
+  var dance = Dance(move, Pulse { period: 500, anchor: 0 }, 0), ends = List<Int>()
+  loop {
+    ends.push(dance.beat_end)
+    dance = dance.after_beat(later) else return ends
+  }
+}
+
+test "a move lands on each predicted beat, and then ends" {
+  expect beat_ends(twirl_and_hop, Pulse { period: 500, anchor: 0 }) == [500, 1000, 1500]
+}
+
+test "a move bends to a new tempo" {
+  expect beat_ends(stomps, Pulse { period: 400, anchor: 500 }) == [500, 900, 1300, 1700]
+}
+
+test "the bird falls behind sooner than rush its body" {
+  // The twirl can't make the beat at 800, and the hop rejoins the pulse at 1400.
+  expect beat_ends(twirl_and_hop, Pulse { period: 300, anchor: 500 }) == [500, 950, 1400]
+}
+
+test "each part swings at its own pace" {
+  dance = Dance(stomps, Pulse { period: 400, anchor: 0 }, 0)
+  expect Part.all.map(part => dance.swings_of(part, 200)) == [0.25, 0.5, 0.5, 0.125]
+}
