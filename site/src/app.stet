@@ -1,12 +1,17 @@
-import ./picture/cockatoo { Cockatoo }
-import ./picture/pose
-import ./picture/scenery { Scenery }
+// A cockatoo that finds your beat, invents moves, and learns the ones that you applaud.
+import ./keys
+import ./music/speaker { Speaker, WebAudio }
+import ./views/pads { Pads }
+import ./views/stage { Stage }
+
+with Speaker = WebAudio {}
 
 view Page() {
-  <main>
-    <svg viewBox="-450 -410 900 480" role="img" aria-label="A cockatoo on a branch">
-      <Scenery/>
-      <Cockatoo pose={pose.waiting(0)}/>
-    </svg>
-  </main>
+  <div class="page dark" on.keydown={keys.press(event)}>
+    <header><h1>"Dancing With a " <em>"Cockatoo"</em></h1></header>
+    <main>
+      <Stage/>
+      <Pads/>
+    </main>
+  </div>
 }

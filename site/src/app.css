@@ -1,0 +1,15 @@
+.page {
+  display: grid;
+  grid-template: auto minmax(0, 1fr) / minmax(0, 1fr);
+  gap: 12px 22px;
+  max-width: 1600px;
+  height: 100dvh;
+  min-height: 640px;
+  margin: auto;
+  padding: 12px 20px 18px;
+}
+
+header { display: flex; align-items: center; justify-content: space-between; gap: 8px }
+h1 { margin: 0; font-size: clamp(1.25rem, 5vw, 1.7rem) }
+h1 em { color: var(--primary) }
+main { display: flex; flex-direction: column; gap: 10px }

@@ -1,0 +1,71 @@
+import test_tabs { css, wait }
+import ./music/speaker { Speaker }
+import ./visitor { Silence, arrive, drum, guess }
+
+with test_tabs, Speaker = Silence {}
+
+test "the bird listens, finds the tempo, and lets it go in a silence" {
+  tab = arrive()
+  drum(tab, 3)
+  expect guess(tab) == "?"
+  drum(tab, 3)
+  expect guess(tab) == "120"
+  wait(3s)
+  expect guess(tab) == ""
+}
+
+test "a change of tempo puzzles the bird before it follows" {
+  tab = arrive()
+  drum(tab, 10, gap: 600ms)
+  drum(tab, 3, gap: 400ms)
+  expect guess(tab) == "100"
+  var was_puzzled = false
+  for _ in 0..14 {
+    drum(tab, 1, gap: 400ms)
+    if tab.is_visible("wait, what?") { was_puzzled = true }
+  }
+
+  expect was_puzzled and guess(tab) == "150" and tab.is_visible("got it!")
+}
+
+test "a pad can be played by mouse, finger or Enter" {
+  tab = arrive()
+  way = each("mouse", "finger", "enter")
+  for _ in 0..5 {
+    match way {
+      "mouse" => tab.click("Boom")
+      "finger" => tab.tap("Boom")
+      else => tab.press_in("Boom", "enter")
+    }
+
+    wait(750ms)
+  }
+
+  expect guess(tab) == "80" and Speaker.play.calls.size == 5
+}
+
+test "a key that's held down is one tap" {
+  tab = arrive()
+  tab.key_down("j")
+  for _ in 0..4 {
+    wait(400ms)
+    tab.key_repeat("j")
+  }
+
+  expect guess(tab) == "?"
+}
+
+test "every letter lights a pad" {
+  tab = arrive()
+  for letter in "abcdefghijklmnopqrstuvwxyz".chars {
+    tab.press("{letter}")
+    expect tab.count(css(".pad.ringing")) == 1
+    wait(300ms)
+  }
+}
+
+test "each pad's key plays its own drum" {
+  tab = arrive()
+  for key in tab.texts(css("[class*=drum-] kbd")) { tab.press(key.lower_ascii()) }
+  expect Speaker.play.calls.map(call => call.args.note.voice) == [:kick, :tom, :snare, :block]
+}

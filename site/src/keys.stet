@@ -1,0 +1,30 @@
+// What the keyboard does.
+import widgets/shortcuts { Command }
+import ./drums { Drum }
+
+type Deed = strike(Drum)
+
+const commands = all_commands()
+
+var listener = shortcuts.Listener()
+
+fn all_commands() -> List<Command<Deed>> {
+  var all = List<Command<Deed>>()
+  for drum in Drum.all {
+    for letter in drum.letters.chars {
+      all.push(Command { id: Deed.strike(drum), label: drum.label, keys: "{letter}" })
+    }
+  }
+
+  all
+}
+
+pub fn press(event: KeyEvent) {
+  deed = @listener.press(event, commands) else return
+
+  // A key that's held down repeats at the keyboard's tempo, and not the drummer's.
+  if event.repeat { return }
+  match deed {
+    :strike(drum) => drums.strike(drum, event.time_stamp)
+  }
+}

@@ -1,0 +1,70 @@
+// Plays notes through the browser's Web Audio.
+import browser
+import ./synth { Note, Voice, sample_rate, samples }
+
+pub port Speaker {
+  // Plays a note at its time on the page's clock, or at once if that has passed.
+  play(note: Note)
+}
+
+pub data WebAudio {}
+
+pub WebAudio is Speaker {
+  fn play(self, note: Note) { start(note) }
+}
+
+data Rig { context: AudioContext, volume: GainNode, buffers: List<AudioBuffer> }
+
+// A browser allows sound only after a click or a key press, so this is made for the first note.
+var rig: Rig? = none
+
+// The audio clock minus the page's, in seconds.
+var clock_offset = 0.0
+
+fn set_up() -> Rig {
+  context = AudioContext()
+  volume = GainNode(context, gain: 0.7)
+  limiter = DynamicsCompressorNode(context, threshold: -8, knee: 6, ratio: 12)
+  volume.connect(limiter)
+  limiter.connect(context.destination)
+  Rig { context, volume, buffers: Voice.all.map(voice => buffer_of(voice, context)) }
+}
+
+fn buffer_of(voice: Voice, context: AudioContext) -> AudioBuffer {
+  wave = samples(voice)
+  buffer = context.create_buffer(1, wave.size, sample_rate)
+  buffer.copy_to_channel(Float32Array(wave), 0)
+  buffer
+}
+
+fn start(note: Note) {
+  if @rig is none and window.supports("AudioContext") { @rig = set_up() }
+  Rig { context, volume, buffers } = @rig else return
+  if context.state != :running { wake(context) }
+  source = AudioBufferSourceNode(
+    context,
+    buffer: buffers[Int(note.voice)],
+    playback_rate: note.playback_rate(),
+  )
+  source.connect(volume)
+  source.start(max(context.current_time, audio_time(note.at, context)))
+}
+
+// The audio clock ticks coarsely, and following every tick would make a tune stumble. So the offset
+// is only corrected once it's well out.
+fn audio_time(at: Int, context: AudioContext) -> F64 {
+  offset = context.current_time - window.performance.now() / 1000.0
+  if (offset - @clock_offset).abs() > 0.03 { @clock_offset = offset }
+
+  // Notes set off early by the time that they'll take to reach the listener.
+  latency = if context.supports("outputLatency") { context.output_latency } else { 0.0 }
+  F64(at) / 1000.0 + @clock_offset - latency
+}
+
+// A phone suspends its audio for a call, or when its screen locks.
+action wake(context: AudioContext) {
+  restart if running
+
+  // If the browser refuses, the next note asks again.
+  await context.resume() catch _ {}
+}

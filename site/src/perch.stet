@@ -1,0 +1,43 @@
+// The bird, the sounds on their way to it, and the frame loop that brings the two together.
+import ./music/speaker { Speaker }
+import ./music/synth { Note }
+import ./picture/pose { Pose }
+import ./rules/beat_finder { Sound }
+import ./rules/bird { Bird }
+import ./rules/memory { Memory }
+
+// The drawing trails its target by about this long, which rounds off the joins between steps.
+const easing_ms = 35
+
+pub var bird = Bird(Random.below(1_000_000_000))
+pub var shown_pose = pose.waiting(0)
+
+// The time of the latest frame.
+pub live now = @bird.ear.now
+
+// Sounds that the speaker has been given, and that the bird hasn't heard yet.
+var queued: List<Sound> = []
+
+pub fn milliseconds(time: F64) -> Int { time.round().to_int_clamped() }
+
+pub fn play(note: Note) {
+  Speaker.play(note)
+  @queued.push(Sound { at: note.at, weight: note.voice.weight })
+}
+
+task animate {
+  loop { advance(milliseconds(await Window.next_frame())) }
+}
+
+fn advance(time: Int) {
+  elapsed = max(0, time - @now)
+  @bird.advance(@queued, time, Memory(), :jam)
+  @queued.retain(sound => sound.at > time)
+  @shown_pose += (target_pose() - @shown_pose) * (1.0 - (-F64(elapsed) / F64(easing_ms)).exp())
+}
+
+fn target_pose() -> Pose {
+  blink = Pose { eyelids: if @now % 4100 > 3940 { 1.0 } else { 0.0 } }
+  if @bird.dance is some(dance) { return blink + pose.of_dance(dance, @now + easing_ms) }
+  blink + if @bird.ear.sounds.is_empty() { pose.waiting(@now) } else { pose.listening }
+}

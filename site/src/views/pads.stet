@@ -1,0 +1,23 @@
+// The controls under the stage.
+import ../drums { Drum }
+
+pub view Pads() {
+  <div class="pads">
+    for drum in Drum.all { <Pad drum={drum}/> }
+  </div>
+}
+
+// A drum sounds as it's pressed, since a click comes too late. A click with no count is from the
+// keyboard or a screen reader, which send no press.
+view Pad(drum: Drum) {
+  <button
+    class="plain pad drum-{drum.name}"
+    class.ringing={drums.is_ringing(drum)}
+    aria-label={drum.label}
+    on.pointerdown={if event.button == 0 { drums.strike(drum, event.time_stamp) }}
+    on.click={if event.click_count == 0 { drums.strike(drum, event.time_stamp) }}
+  >
+    <strong>{drum.label}</strong>
+    <kbd>{drum.letters.first_bytes(1).upper_ascii()}</kbd>
+  </button>
+}

@@ -1,0 +1,8 @@
+.stage { position: relative; flex: 1; min-height: 340px; overflow: hidden; border-radius: 20px; color: #fff6ec }
+.stage > svg { position: absolute; inset: 0; width: 100%; height: 100% }
+.performer { will-change: transform }
+.thought { fill: #fff6ec; font: italic 700 54px var(--font-heading) }
+
+.guess { position: absolute; top: 16px; left: 22px; display: grid; margin: 0 }
+.guess strong { font: 700 2.8rem/1 var(--font-heading); font-variant-numeric: lining-nums tabular-nums }
+.guess small { color: var(--primary); font: italic 1.1rem var(--font-heading) }
