@@ -1,6 +1,7 @@
 // A cockatoo that finds your beat, invents moves, and learns the ones that you applaud.
 import ./keys
 import ./music/speaker { Speaker, WebAudio }
+import ./views/hearing { Hearing }
 import ./views/pads { Pads }
 import ./views/stage { Stage }
 
@@ -11,6 +12,7 @@ view Page() {
     <header><h1>"Dancing With a " <em>"Cockatoo"</em></h1></header>
     <main>
       <Stage/>
+      <Hearing/>
       <Pads/>
     </main>
   </div>

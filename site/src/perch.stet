@@ -12,6 +12,9 @@ const easing_ms = 35
 pub var bird = Bird(Random.below(1_000_000_000))
 pub var shown_pose = pose.waiting(0)
 
+// When the bird's latest beats fell, whether or not a sound came with them.
+pub var danced_beats: List<Int> = []
+
 // The time of the latest frame.
 pub live now = @bird.ear.now
 
@@ -33,7 +36,14 @@ fn advance(time: Int) {
   elapsed = max(0, time - @now)
   @bird.advance(@queued, time, Memory(), :jam)
   @queued.retain(sound => sound.at > time)
+  note_beat()
   @shown_pose += (target_pose() - @shown_pose) * (1.0 - (-F64(elapsed) / F64(easing_ms)).exp())
+}
+
+fn note_beat() {
+  dance = @bird.dance else return
+  if @danced_beats.last() != dance.beat_start { @danced_beats.push(dance.beat_start) }
+  if @danced_beats.size > 16 { _ = @danced_beats.remove(0) }
 }
 
 fn target_pose() -> Pose {
