@@ -1,15 +1,16 @@
 // What the keyboard does.
 import widgets/shortcuts { Command }
 import ./drums { Drum }
+import ./perch
 
-type Deed = strike(Drum)
+type Deed = strike(Drum) | applaud
 
 const commands = all_commands()
 
 var listener = shortcuts.Listener()
 
 fn all_commands() -> List<Command<Deed>> {
-  var all = List<Command<Deed>>()
+  var all: List<Command<Deed>> = [Command { id: Deed.applaud, label: "Applaud", keys: "space" }]
   for drum in Drum.all {
     for letter in drum.letters.chars {
       all.push(Command { id: Deed.strike(drum), label: drum.label, keys: "{letter}" })
@@ -26,5 +27,6 @@ pub fn press(event: KeyEvent) {
   if event.repeat { return }
   match deed {
     :strike(drum) => drums.strike(drum, event.time_stamp)
+    :applaud => perch.applaud()
   }
 }

@@ -4,7 +4,8 @@ import ./music/synth { Note }
 import ./picture/pose { Pose }
 import ./rules/beat_finder { Sound }
 import ./rules/bird { Bird }
-import ./rules/memory { Memory }
+import ./saved
+import ./speech
 
 // The drawing trails its target by about this long, which rounds off the joins between steps.
 const easing_ms = 35
@@ -28,13 +29,25 @@ pub fn play(note: Note) {
   @queued.push(Sound { at: note.at, weight: note.voice.weight })
 }
 
+// The bird knows clapping from music, so this doesn't go to its ear.
+pub fn applaud() {
+  Speaker.play(Note { voice: :applause, at: @now })
+  if @bird.take_applause() is some(move) {
+    saved.applaud(move)
+    Speaker.play(Note { voice: :chirp, at: @now + 250, pitch: Random.below(5) })
+    speech.blurt(:delighted)
+  } else if @bird.spotlight is none {
+    speech.blurt(:baffled)
+  }
+}
+
 task animate {
   loop { advance(milliseconds(await Window.next_frame())) }
 }
 
 fn advance(time: Int) {
   elapsed = max(0, time - @now)
-  @bird.advance(@queued, time, Memory(), :jam)
+  @bird.advance(@queued, time, saved.memory, :jam)
   @queued.retain(sound => sound.at > time)
   note_beat()
   @shown_pose += (target_pose() - @shown_pose) * (1.0 - (-F64(elapsed) / F64(easing_ms)).exp())
@@ -47,7 +60,14 @@ fn note_beat() {
 }
 
 fn target_pose() -> Pose {
-  blink = Pose { eyelids: if @now % 4100 > 3940 { 1.0 } else { 0.0 } }
-  if @bird.dance is some(dance) { return blink + pose.of_dance(dance, @now + easing_ms) }
-  blink + if @bird.ear.sounds.is_empty() { pose.waiting(@now) } else { pose.listening }
+  if @bird.dance is some(dance) { return expression() + pose.of_dance(dance, @now + easing_ms) }
+  expression() + if @bird.ear.sounds.is_empty() { pose.waiting(@now) } else { pose.listening }
+}
+
+fn expression() -> Pose {
+  is_blinking = @now % 4100 > 3940
+  Pose {
+    eyelids: if is_blinking { 1.0 } else { 0.0 },
+    beak: if speech.remark is none { 0.0 } else { 0.8 },
+  }
 }

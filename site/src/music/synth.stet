@@ -14,6 +14,8 @@ pub table Voice | seconds: F64 | weight: Int | pitch: Int {
   bass          | 0.45         | 2           | 45
   marimba       | 0.7          | 2           | 69
   organ         | 0.2          | 1           | 69
+  applause      | 1.1          | 0           | 0
+  chirp         | 0.36         | 0           | 0
 }
 
 // A sound to play. Drums have no `pitch`.
@@ -41,6 +43,8 @@ fn level(voice: Voice, time: F64) -> F64 {
     :hat => 0.07 * (noise(time) - noise(time - 1.0 / F64(sample_rate))) * fade(time, 60.0)
     :bass => 0.26 * (1.6 * ring(time, 110.0, 6.0) + 0.75 * ring(time, 220.0, 9.0)).tanh()
     :marimba => 0.3 * ring(time, 440.0, 6.5) + 0.1 * ring(time, 1760.0, 26.0)
+    :applause => applause(time)
+    :chirp => chirp(time)
     :organ => 0.06
       * (ring(time, 440.0, 9.0) + 0.6 * ring(time, 880.0, 12.0) + 0.4 * ring(time, 1320.0, 15.0))
   }
@@ -56,6 +60,19 @@ fn ring(time: F64, hertz: F64, fading: F64) -> F64 {
 fn drumskin(time: F64, hertz: F64, bend: F64, fading: F64) -> F64 {
   cycles = hertz * time + bend * (1.0 - fade(time, 32.0)) / 32.0
   (tau * cycles).sin() * fade(time, fading)
+}
+
+// Three pairs of hands, each at its own speed, so that they don't make a beat.
+fn applause(time: F64) -> F64 {
+  hands = [0.131, 0.173, 0.211].sum(gap => fade((time + 0.5).floor_mod(gap), 70.0))
+  0.2 * noise(time) * (1.0 + (tau * 1100.0 * time).sin()) * hands * fade(time, 2.0)
+}
+
+// Two raspy syllables, of which the second is higher.
+fn chirp(time: F64) -> F64 {
+  (within, syllable) = (time.floor_mod(0.18), (time / 0.18).floor())
+  angle = tau * within * (900.0 + 350.0 * syllable + 1900.0 * within)
+  0.13 * (angle + 1.2 * (tau * 70.0 * time).sin()).sin() * (tau * within / 0.36).sin()
 }
 
 // White noise from -1 to 1, made by keeping only the far decimals of a fast sine.

@@ -8,10 +8,20 @@ import ./memory { Memory }
 import ./moves { Move, groove }
 import ./pulse { Period, Pulse, longest_period }
 
+// People take this long to react, so applause at the very start of a move is for the one before.
+const reaction_ms = 600
+
+// Applause still counts for this long after a move is over.
+const afterglow_ms = 5000
+
+// The performance that applause would be taken for.
+pub data Spotlight { move: Move, started: Int, fades: Int, is_applauded: Bool }
+
 pub type Bird {
   pub readonly ear: Ear = Ear(),
   pub readonly dance: Dance? = none,
   pub readonly boredom: Boredom = Boredom(),
+  pub readonly spotlight: Spotlight? = none,
   rng: Rng,
 }
 
@@ -21,6 +31,33 @@ pub fn Bird.new(seed: Int) -> Bird { Bird { rng: random.new(seed) } }
 pub fn Bird.advance(edit self, queued: [Sound], now: Int, memory: Memory, occasion: Occasion) {
   @ear.listen(queued, now)
   @keep_dancing(memory, occasion)
+  @aim_spotlight()
+}
+
+// Returns the move that has earned this applause. One performance earns it only once.
+pub fn Bird.take_applause(edit self) -> Move? {
+  claim result
+    == if old @spotlight is some(lit) and not lit.is_applauded { some(lit.move) } else { none }
+  claim @spotlight?.is_applauded != false
+
+  spotlight = try @spotlight
+  @spotlight = Spotlight { ..spotlight, is_applauded: true }
+  if spotlight.is_applauded { none } else { spotlight.move }
+}
+
+fn Bird.aim_spotlight(edit self) {
+  now = @ear.now
+  if @dance is some(dance) and dance.move != groove() and now - dance.started >= reaction_ms {
+    is_applauded = @spotlight is some(lit) and lit.started == dance.started and lit.is_applauded
+    @spotlight = Spotlight {
+      move: dance.move,
+      started: dance.started,
+      fades: now + afterglow_ms,
+      is_applauded,
+    }
+  } else if @spotlight is some(lit) and now > lit.fades {
+    @spotlight = none
+  }
 }
 
 fn Bird.keep_dancing(edit self, memory: Memory, occasion: Occasion) {

@@ -36,3 +36,30 @@ test "any drumming at all leaves the bird on its feet" (taps: List<(u8, u8)>) {
     expect (bird.dance is none) == (bird.ear.pulse() is none)
   }
 }
+
+test "applause counts once for a performance, and not at all for keeping time" {
+  var bird = Bird(1)
+  drum(edit bird, 7)
+  expect bird.take_applause() is none
+  drum(edit bird, 3)
+  expect bird.take_applause() == bird.dance?.move
+  drum(edit bird, 1)
+  expect bird.take_applause() is none
+}
+
+test "applause that comes just as a move begins is for the one before" {
+  var bird = Bird(1)
+  drum(edit bird, 8)
+  first = bird.dance?.move else panic("it should be dancing")
+  drum(edit bird, first.beats() + groove().beats() + 1)
+  expect bird.dance?.move != first and bird.dance?.move != groove()
+  expect bird.take_applause() == first
+}
+
+test "applause may come a little after the music stops, but not long after" {
+  (delay, counts) = each((5000, true), (5001, false))
+  var bird = Bird(1)
+  drum(edit bird, 10)
+  bird.advance([], bird.ear.now + delay, Memory(), :jam)
+  expect (bird.take_applause() is not none) == counts
+}

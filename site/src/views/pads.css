@@ -1,4 +1,4 @@
-.pads { display: grid; grid-template-columns: repeat(4, 1fr); gap: 10px }
+.pads { display: grid; grid-template-columns: repeat(4, 1fr) 1.6fr; gap: 10px }
 
 .pad {
   display: flex;
@@ -19,10 +19,12 @@
 }
 
 .pad strong { display: flex; align-items: center; gap: 8px; font: 700 1.3rem var(--font-heading) }
-.pad kbd { color: inherit; background: none; border-color: currentColor }
+.pad kbd { color: inherit; background: none; border-color: currentColor; border-radius: 5px; padding-inline: 7px }
 .pad.ringing { color: var(--background); background: var(--skin); translate: 0 3px; transition: none }
 
 .drum-boom { --skin: #ff8f9b }
 .drum-dum { --skin: #ffb070 }
 .drum-tak { --skin: #7fdcc6 }
 .drum-tik { --skin: #a9b8ff }
+.applause { --skin: var(--primary) }
+.applause.deserved { color: var(--primary-foreground); background: var(--skin) }

@@ -1,9 +1,20 @@
 // The controls under the stage.
+import icons { Icon }
 import ../drums { Drum }
+import ../perch
 
 pub view Pads() {
   <div class="pads">
     for drum in Drum.all { <Pad drum={drum}/> }
+    <button
+      class="plain pad applause"
+      class.deserved={perch.bird.spotlight?.is_applauded == false}
+      aria-label="Applaud"
+      on.click={perch.applaud()}
+    >
+      <strong><Icon name={icons.heart}/>"Applaud"</strong>
+      <kbd>"Space"</kbd>
+    </button>
   </div>
 }
 

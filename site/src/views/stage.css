@@ -6,3 +6,15 @@
 .guess { position: absolute; top: 16px; left: 22px; display: grid; margin: 0 }
 .guess strong { font: 700 2.8rem/1 var(--font-heading); font-variant-numeric: lining-nums tabular-nums }
 .guess small { color: var(--primary); font: italic 1.1rem var(--font-heading) }
+
+.bubble path { fill: #fff3b8 }
+.bubble text { fill: #33204a; font: italic 700 19px var(--font-heading); text-anchor: middle }
+
+.heart { fill: #ffd83a; opacity: 0; animation: float-up 1.25s ease-out }
+g:nth-child(even) > .heart { fill: #ffb3c1 }
+
+@keyframes float-up {
+  from { scale: 0.3 }
+  20%, 60% { opacity: 1 }
+  to { translate: 0 -150px }
+}

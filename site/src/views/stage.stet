@@ -2,6 +2,8 @@
 import ../perch
 import ../picture/cockatoo { Cockatoo }
 import ../picture/scenery { Scenery }
+import ../speech
+import ./billing { Billing }
 
 const frame = "-225 -415 450 490"
 
@@ -11,10 +13,33 @@ pub view Stage() {
     <svg viewBox={frame} aria-hidden="true"><Scenery/></svg>
     <svg class="performer" viewBox={frame} role="img" aria-label="A cockatoo on a branch">
       <Cockatoo pose={perch.shown_pose}/>
-      if perch.bird.ear.is_puzzled() { <text class="thought" x="90" y="-270">"?!"</text> }
+      if perch.bird.ear.is_puzzled() { <text class="thought" x="-170" y="-230">"?!"</text> }
+      if speech.remark == :delighted { <Hearts/> }
+      if speech.remark is some(remark) { <Bubble words={remark.words}/> }
     </svg>
+    <p class="sr-only" role="status">{speech.remark?.words else ""}</p>
     <Guess/>
+    if perch.bird.dance is some(dance) { <Billing dance={dance}/> }
   </section>
+}
+
+view Bubble(words: Str) {
+  <g class="bubble">
+    <path d="M82 -292 h120 a21 21 0 0 1 0 42 h-92 l-26 17 l6 -17 h-8 a21 21 0 0 1 0 -42Z"/>
+    <text x="142" y="-265">{words}</text>
+  </g>
+}
+
+view Hearts() {
+  for heart in 0..12 {
+    <g transform="translate({(heart * 7 % 12) * 36 - 198} {-20 - heart % 3 * 40})">
+      <path
+        class="heart"
+        style.animation-delay="{heart * 45}ms"
+        d="M0 12 C-26 -6 -10 -22 0 -8 C10 -22 26 -6 0 12Z"
+      />
+    </g>
+  }
 }
 
 view Guess() {

@@ -1,0 +1,43 @@
+import test_tabs { css, wait }
+import ./visitor { Silence, arrive, drum }
+
+with test_tabs, Speaker = Silence {}
+
+test "the bird's head goes down on the beat, and up between beats" {
+  tab = arrive()
+  tab.set_frame_rate(50)
+  drum(tab, 5, gap: 600ms)
+  var heights = List<F64>()
+  for _ in 0..3 {
+    place = tab.attribute(css(".performer .head"), "transform") else panic("it has a head")
+    heights.push(place.split(' ').list()[1].replace(")", "").to_float() else panic("{place}"))
+    wait(300ms)
+  }
+
+  expect heights[0] - heights[1] > 20.0 and heights[2] - heights[1] > 20.0
+}
+
+test "an experiment is announced, and applause delights the bird" {
+  tab = arrive()
+  drum(tab, 5)
+  drum(tab, 1, gap: 200ms)
+  expect tab.is_visible("Keeping time") and tab.count(css(".billing .lit")) == 3
+  wait(300ms)
+  drum(tab, 3)
+  expect tab.is_visible("Trying something new") and tab.count(css(".deserved")) == 1
+  tab.press("space")
+  expect tab.texts(css(".bubble")) == ["Pretty bird!"] and tab.count(css(".deserved")) == 0
+}
+
+test "applause for nothing saves nothing" {
+  tab = arrive()
+  tab.click("Applaud")
+  expect tab.texts(css(".bubble")) == ["What did I do?"]
+  expect tab.stored(:local, "cockatoo") is none
+}
+
+test "Space applauds without pressing the button that has the focus" {
+  tab = arrive()
+  tab.press_in("Boom", "space")
+  expect Speaker.play.calls.map(call => call.args.note.voice) == [:applause]
+}

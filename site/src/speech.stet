@@ -1,0 +1,16 @@
+// The bird is a parrot, so now and then it answers back.
+
+pub table Remark | words: Str {
+  delighted      | "Pretty bird!"
+  baffled        | "What did I do?"
+}
+
+pub var remark: Remark? = none
+
+pub action blurt(said: Remark) {
+  restart if running
+
+  @remark = said
+  await sleep(1800ms)
+  @remark = none
+}
