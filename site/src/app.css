@@ -1,7 +1,7 @@
 .page {
   display: grid;
-  grid-template: auto minmax(0, 1fr) / minmax(0, 1fr);
-  gap: 12px 22px;
+  grid-template: auto minmax(0, 1fr) / minmax(0, 1fr) 390px;
+  gap: 12px 16px;
   max-width: 1600px;
   height: 100dvh;
   min-height: 640px;
@@ -9,7 +9,8 @@
   padding: 12px 20px 18px;
 }
 
-header { display: flex; align-items: center; justify-content: space-between; gap: 8px }
+header { grid-column: 1 / -1; display: flex; align-items: center; justify-content: space-between; gap: 8px }
 h1 { margin: 0; font-size: clamp(1.25rem, 5vw, 1.7rem) }
 h1 em { color: var(--primary) }
 main { display: flex; flex-direction: column; gap: 10px }
+aside { display: flex; flex-direction: column; gap: 10px; overflow-y: auto; scrollbar-width: thin }

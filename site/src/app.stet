@@ -1,11 +1,17 @@
 // A cockatoo that finds your beat, invents moves, and learns the ones that you applaud.
+import widgets/dialog
+import widgets/tooltips
 import ./keys
 import ./music/speaker { Speaker, WebAudio }
+import ./saved
 import ./views/hearing { Hearing }
 import ./views/pads { Pads }
 import ./views/stage { Stage }
+import ./views/tricks { Tricks }
 
 with Speaker = WebAudio {}
+
+claim before saved.forget(_) { dialog.confirm returned true }
 
 view Page() {
   <div class="page dark" on.keydown={keys.press(event)}>
@@ -15,5 +21,8 @@ view Page() {
       <Hearing/>
       <Pads/>
     </main>
+    <aside><Tricks/></aside>
+    <dialog.ConfirmDialog/>
+    <tooltips.Tooltips/>
   </div>
 }

@@ -8,3 +8,5 @@ live slot = storage.slot("cockatoo", Memory())
 pub live memory = @slot.value
 
 pub fn applaud(move: Move) { @slot.change(it => it.applaud(move)) }
+
+pub fn forget(move: Move) { @slot.change(it => it.forget(move)) }

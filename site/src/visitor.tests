@@ -1,7 +1,10 @@
 // Things that a visitor does, for the page tests to share.
+import json
 import test_tabs { BrowserTab, css, open_tab, wait }
 import ./music/speaker { Speaker }
 import ./music/synth { Note }
+import ./rules/moves { Move }
+import ./rules/samples { knowing }
 
 pub data Silence {}
 
@@ -13,6 +16,19 @@ pub fn arrive() -> BrowserTab {
   tab = open_tab("/")
   tab.set_frame_rate(10)
   tab
+}
+
+pub fn arrive_knowing(moves: [Move]) -> BrowserTab {
+  tab = arrive()
+  tab.store(:local, "cockatoo", json.encode(knowing(moves)))
+  tab
+}
+
+// Drums until there's a move to applaud, and returns its name.
+pub fn applaud_a_move(tab: BrowserTab) -> Text {
+  while tab.count(css(".deserved")) == 0 { drum(tab, 1) }
+  tab.press("space")
+  tab.texts(css(".billing strong")).join("")
 }
 
 pub fn drum(tab: BrowserTab, beats: Int, gap: Duration = 500ms) {

@@ -3,6 +3,7 @@
 import math { pi, tau }
 import ../rules/body { Gesture, Part }
 import ../rules/dance { Dance }
+import ../rules/moves { Step }
 
 // Each field is a departure from standing still, so the poses of several parts can be added up.
 pub data Pose {
@@ -100,6 +101,23 @@ pub fn of_gesture(gesture: Gesture, swings: F64) -> Pose {
     :wave => open_wings(0.5 + 0.45 * side, 0.5 - 0.45 * side)
     :spread => open_wings(arc.sqrt(), arc.sqrt()) + Pose { beak: 0.6 * arc }
   }
+}
+
+// A step frozen with each of its gestures at full stretch.
+pub fn portrait(step: Step) -> Pose {
+  var pose = Pose { crest: if step.gesture_of(:crest) == :flick { 0.4 } else { 0.0 } }
+  for gesture in step.gestures() {
+    pose += of_gesture(gesture, fullest_moment(gesture, gesture.part))
+  }
+
+  pose
+}
+
+table fullest_moment(gesture: Gesture, part: Part) -> F64 {
+  :twirl or :shuffle | _               => 0.8
+  :wave              | _               => 1.0
+  _                  | :head or :crest => 1.0
+  _                  | :feet or :wings => 0.5
 }
 
 // With nothing to dance to, the bird breathes and looks about.

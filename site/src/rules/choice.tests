@@ -1,14 +1,4 @@
-import ./samples { fanned_bows, stomps, twirl_and_hop }
-
-fn knowing(moves: [Move]) -> Memory {
-  var memory = Memory()
-  for move in moves {
-    memory.applaud(move)
-    _ = memory.nap()
-  }
-
-  memory
-}
+import ./samples { fanned_bows, knowing, stomps, twirl_and_hop }
 
 // Of 200 choices by a bird that knows three moves, how many are this one.
 fn times_chosen(move: Move, recent: [Move], occasion: Occasion, period: Period) -> Int {

@@ -1,4 +1,5 @@
 // Moves that the tests share.
+import ./memory { Memory }
 import ./moves { Move, Step }
 
 // This fits at any tempo.
@@ -10,4 +11,14 @@ pub const fanned_bows = Move { steps: [Step { lead: :bow, partner: :fan, beats: 
 // The twirl needs 900 ms, so a beat has to last 450.
 pub const twirl_and_hop = Move {
   steps: [Step { lead: :twirl, beats: 2 }, Step { lead: :hop, partner: :quiver, beats: 1 }],
+}
+
+pub fn knowing(moves: [Move]) -> Memory {
+  var memory = Memory()
+  for move in moves {
+    memory.applaud(move)
+    _ = memory.nap()
+  }
+
+  memory
 }

@@ -1,0 +1,27 @@
+.tricks { display: grid; gap: 8px; outline: none }
+h2 { display: flex; align-items: baseline; justify-content: space-between; margin: 4px 4px 0; font-size: 1.15rem }
+h2 small { color: var(--muted-foreground); font: 0.8rem var(--font-sans); letter-spacing: 0 }
+ul { display: grid; gap: 6px; margin: 0; padding: 0 }
+
+.lesson { margin: 0; padding: 14px 12px 14px 34px; border: 1.5px dashed var(--border); border-radius: 14px; color: var(--muted-foreground) }
+.lesson b { color: var(--foreground) }
+
+.trick {
+  display: grid;
+  grid-template-columns: 64px minmax(0, 1fr) auto;
+  align-items: center;
+  gap: 10px;
+  margin: 0;
+  padding: 6px 4px 6px 8px;
+  border: 1.5px solid transparent;
+  border-radius: 14px;
+  background: var(--card);
+  transition: border-color 200ms;
+}
+
+.trick.dancing { border-color: var(--primary) }
+.portrait { width: 64px; height: 64px; border-radius: 10px; background: linear-gradient(#71357c, #ee7d72) }
+h3 { margin: 0; font-size: 1rem }
+p { margin: 0; color: var(--muted-foreground); font-size: 0.76rem; line-height: 1.35 }
+.facts { display: flex; flex-wrap: wrap; align-items: center; gap: 2px 8px; margin-top: 3px; color: var(--foreground) }
+.buttons { display: grid }

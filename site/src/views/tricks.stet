@@ -1,0 +1,81 @@
+// The moves that the bird is practicing, and the ones that it has learned.
+import icons { Icon }
+import widgets/dialog
+import ../perch
+import ../picture/cockatoo { Cockatoo }
+import ../picture/pose
+import ../rules/moves { Move }
+import ../rules/names { describe, name_of }
+import ../saved
+import ./billing { BeatDots }
+
+live current_move = perch.bird.dance?.move
+
+pub view Tricks() {
+  live practicing = saved.memory.practicing()
+  live repertoire = saved.memory.repertoire()
+
+  <div class="tricks" tabindex="-1">
+    if not @practicing.is_empty() {
+      <h2>"Practicing " <small>"{@practicing.size} to sleep on"</small></h2>
+      <ul id="practicing">
+        for move in @practicing.reversed() key move { <Card move={move}/> }
+      </ul>
+    }
+    <h2>"Repertoire " <small>{@repertoire.size.with_noun("move", "moves")}</small></h2>
+    if @repertoire.is_empty() {
+      <ol class="lesson">
+        <li><b>"Drum"</b>" until your bird starts to experiment."</li>
+        <li><b>"Applaud"</b>" the moves that you'd like to keep."</li>
+        <li><b>"Let it nap,"</b>" and they'll stick."</li>
+      </ol>
+    }
+    <ul id="repertoire">
+      for move in @repertoire.reversed() key move { <Card move={move}/> }
+    </ul>
+  </div>
+}
+
+view Card(move: Move) {
+  live name = name_of(move)
+
+  <li class="trick" class.dancing={@current_move == move}>
+    <svg class="portrait" viewBox="-185 -355 370 370" aria-hidden="true">
+      <Cockatoo pose={pose.portrait(move.steps[0])}/>
+    </svg>
+    <div>
+      <h3>{@name}</h3>
+      <p class="steps">{describe(move)}</p>
+      <p class="facts"><BeatDots move={move} lit={move.beats()}/>{facts(move)}</p>
+    </div>
+    <div class="buttons">
+      <button
+        class="ghost icon small"
+        aria-label="Forget {@name}"
+        data-tip="Forget it"
+        on.click={ask_to_forget(move)}
+      >
+        <Icon name={icons.x}/>
+      </button>
+    </div>
+  </li>
+}
+
+fn facts(move: Move) -> Text {
+  limit = move.top_tempo().map(tempo => " · up to {tempo} bpm") else ""
+  "{move.beats()} beats · ♥ {saved.memory.cheers_for(move)}{limit}"
+}
+
+action ask_to_forget(move: Move) {
+  skip if running
+
+  detail = "The move and its applause will be gone for good."
+  if await dialog.confirm(
+    "Forget the {name_of(move)}?",
+    detail: detail,
+    accept: "Forget it",
+    is_destructive: true,
+  ) {
+    saved.forget(move)
+  }
+}
