@@ -1,5 +1,6 @@
 // A cockatoo that finds your beat, invents moves, and learns the ones that you applaud.
 import widgets/dialog
+import widgets/toasts
 import widgets/tooltips
 import ./keys
 import ./music/speaker { Speaker, WebAudio }
@@ -23,6 +24,7 @@ view Page() {
     </main>
     <aside><Tricks/></aside>
     <dialog.ConfirmDialog/>
+    <toasts.ToastList/>
     <tooltips.Tooltips/>
   </div>
 }

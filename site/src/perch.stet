@@ -2,6 +2,7 @@
 import ./music/speaker { Speaker }
 import ./music/synth { Note }
 import ./picture/pose { Pose }
+import ./rest
 import ./rules/beat_finder { Sound }
 import ./rules/bird { Bird }
 import ./saved
@@ -18,6 +19,8 @@ pub var danced_beats: List<Int> = []
 
 // The time of the latest frame.
 pub live now = @bird.ear.now
+
+live is_dancing = @bird.dance is not none
 
 // Sounds that the speaker has been given, and that the bird hasn't heard yet.
 var queued: List<Sound> = []
@@ -41,13 +44,47 @@ pub fn applaud() {
   }
 }
 
+pub fn nap() {
+  if not @bird.lie_down() { speech.blurt(:wide_awake) }
+}
+
+// A rest may end at any moment, since the page can be left open, or the computer put to sleep.
+task notice_full_rest {
+  loop {
+    if Window.is_visible() { wake_if_rested() }
+    await sleep(2s)
+  }
+}
+
+task record_dancing {
+  run while @is_dancing
+
+  loop {
+    wake_if_rested()
+    saved.note_dancing(Clock.now())
+    await sleep(20s)
+
+    // A hidden tab has no frames, so a bird that was left in mid-move counts as resting.
+    _ = await Window.next_frame()
+  }
+}
+
+fn wake_if_rested() {
+  if rest.welcome_back() { @bird.refresh() }
+}
+
 task animate {
   loop { advance(milliseconds(await Window.next_frame())) }
 }
 
 fn advance(time: Int) {
   elapsed = max(0, time - @now)
-  @bird.advance(@queued, time, saved.memory, :jam)
+  match @bird.advance(@queued, time, saved.memory, :jam) {
+    some(:rested) => rest.finish_nap()
+    some(:woken) => speech.blurt(:woken)
+    none => {}
+  }
+
   @queued.retain(sound => sound.at > time)
   note_beat()
   @shown_pose += (target_pose() - @shown_pose) * (1.0 - (-F64(elapsed) / F64(easing_ms)).exp())
@@ -60,6 +97,7 @@ fn note_beat() {
 }
 
 fn target_pose() -> Pose {
+  if @bird.is_napping() { return pose.asleep(@now) }
   if @bird.dance is some(dance) { return expression() + pose.of_dance(dance, @now + easing_ms) }
   expression() + if @bird.ear.sounds.is_empty() { pose.waiting(@now) } else { pose.listening }
 }

@@ -3,6 +3,8 @@
 pub table Remark | words: Str {
   delighted      | "Pretty bird!"
   baffled        | "What did I do?"
+  wide_awake     | "Dance first!"
+  woken          | "I was asleep!"
 }
 
 pub var remark: Remark? = none

@@ -132,6 +132,14 @@ pub fn waiting(now: Int) -> Pose {
   }
 }
 
+// Its toes twitch as it dreams.
+pub fn asleep(now: Int) -> Pose {
+  breath = (F64(now) / 450.0).sin()
+  twitch = max(0.0, breath) * 5.0 * (F64(now) / 60.0).sin().abs()
+  lift_feet(0.0, twitch)
+    + Pose { body_y: 18.0 + 3.0 * breath, head_y: 30.0, tilt: 20.0, eyelids: 1.0 }
+}
+
 // It cocks its head while it works out a pulse.
 pub const listening = Pose { head_x: -16.0, head_y: 6.0, tilt: -24.0, lean: -4.0, crest: 0.8 }
 

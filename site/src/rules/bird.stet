@@ -14,6 +14,17 @@ const reaction_ms = 600
 // Applause still counts for this long after a move is over.
 const afterglow_ms = 5000
 
+// The bird will only nap once it has danced this many beats.
+const beats_before_nap = 16
+
+const nap_ms = 6000
+
+// It sleeps through the last notes of whatever was playing as it settled down.
+const settling_ms = 1000
+
+// Something that has just happened, for the page to act on.
+pub type News = rested | woken
+
 // The performance that applause would be taken for.
 pub data Spotlight { move: Move, started: Int, fades: Int, is_applauded: Bool }
 
@@ -22,16 +33,54 @@ pub type Bird {
   pub readonly dance: Dance? = none,
   pub readonly boredom: Boredom = Boredom(),
   pub readonly spotlight: Spotlight? = none,
+  beats_since_rest: Int = 0,
+  nap_started: Int? = none,
   rng: Rng,
 }
 
 pub fn Bird.new(seed: Int) -> Bird { Bird { rng: random.new(seed) } }
 
 // Moves on to `now`. The bird isn't told which tune is playing, or its tempo.
-pub fn Bird.advance(edit self, queued: [Sound], now: Int, memory: Memory, occasion: Occasion) {
+pub fn Bird.advance(
+  edit self,
+  queued: [Sound],
+  now: Int,
+  memory: Memory,
+  occasion: Occasion,
+) -> ignorable News? {
   @ear.listen(queued, now)
+  if @nap_started is some(started) { return @keep_napping(started) }
   @keep_dancing(memory, occasion)
   @aim_spotlight()
+  none
+}
+
+pub fn Bird.is_napping(self) -> Bool { @nap_started is not none }
+
+pub fn Bird.is_sleepy(self) -> Bool { @beats_since_rest >= beats_before_nap }
+
+// Returns false if the bird isn't sleepy.
+pub fn Bird.lie_down(edit self) -> Bool {
+  if not @is_sleepy() { return false }
+  @nap_started = @nap_started else @ear.now
+  @dance = none
+  @spotlight = none
+  true
+}
+
+fn Bird.keep_napping(edit self, started: Int) -> News? {
+  is_disturbed = @ear.sounds.any(sound => settling_ms < sound.at - started < nap_ms)
+  if not is_disturbed and @ear.now < started + nap_ms { return none }
+  @nap_started = none
+  if is_disturbed { return :woken }
+  @refresh()
+  :rested
+}
+
+// Any rest takes away both tiredness and boredom.
+pub fn Bird.refresh(edit self) {
+  @beats_since_rest = 0
+  @boredom = Boredom()
 }
 
 // Returns the move that has earned this applause. One performance earns it only once.
@@ -80,6 +129,7 @@ fn Bird.keep_dancing(edit self, memory: Memory, occasion: Occasion) {
 }
 
 fn Bird.finish_beat(edit self, dance: Dance, pulse: Pulse, memory: Memory, occasion: Occasion) {
+  @beats_since_rest += 1
   @dance = dance.after_beat(pulse)
   if @dance is not none { return }
 

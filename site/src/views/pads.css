@@ -1,4 +1,4 @@
-.pads { display: grid; grid-template-columns: repeat(4, 1fr) 1.6fr; gap: 10px }
+.pads { display: grid; grid-template-columns: repeat(4, 1fr) 1.7fr 1.2fr; gap: 10px }
 
 .pad {
   display: flex;
@@ -28,3 +28,5 @@
 .drum-tik { --skin: #a9b8ff }
 .applause { --skin: var(--primary) }
 .applause.deserved { color: var(--primary-foreground); background: var(--skin) }
+.nap { --skin: #d3b5ff }
+.nap small { color: inherit }

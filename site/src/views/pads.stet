@@ -15,6 +15,18 @@ pub view Pads() {
       <strong><Icon name={icons.heart}/>"Applaud"</strong>
       <kbd>"Space"</kbd>
     </button>
+    <button class="plain pad nap" aria-label="Nap" on.click={perch.nap()}>
+      <strong><Icon name={icons.moon}/>"Nap"</strong>
+      <small>
+        if perch.bird.is_napping() {
+          "asleep"
+        } else if perch.bird.is_sleepy() {
+          "ready for one"
+        } else {
+          "not sleepy yet"
+        }
+      </small>
+    </button>
   </div>
 }
 

@@ -13,6 +13,11 @@
 .heart { fill: #ffd83a; opacity: 0; animation: float-up 1.25s ease-out }
 g:nth-child(even) > .heart { fill: #ffb3c1 }
 
+.scenery, .performer { transition: filter 900ms }
+.night .scenery { filter: brightness(0.45) hue-rotate(-70deg) }
+.night .performer { filter: brightness(0.8) }
+.snore { fill: white; font: italic 700 52px var(--font-heading); opacity: 0; animation: float-up 2.4s linear infinite }
+
 @keyframes float-up {
   from { scale: 0.3 }
   20%, 60% { opacity: 1 }

@@ -1,0 +1,9 @@
+.caption {
+  position: absolute;
+  inset: auto 0 0;
+  margin: 0;
+  padding: 14px 14px 9px;
+  background: linear-gradient(transparent, #33204a 60%);
+  font: 1.15rem/1.2 var(--font-heading);
+  text-align: center;
+}
