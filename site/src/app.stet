@@ -7,6 +7,7 @@ import ./music/speaker { Speaker, WebAudio }
 import ./saved
 import ./views/hearing { Hearing }
 import ./views/pads { Pads }
+import ./views/records { Records }
 import ./views/stage { Stage }
 import ./views/tricks { Tricks }
 
@@ -22,7 +23,10 @@ view Page() {
       <Hearing/>
       <Pads/>
     </main>
-    <aside><Tricks/></aside>
+    <aside>
+      <Records/>
+      <Tricks/>
+    </aside>
     <dialog.ConfirmDialog/>
     <toasts.ToastList/>
     <tooltips.Tooltips/>

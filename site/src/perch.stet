@@ -1,10 +1,12 @@
 // The bird, the sounds on their way to it, and the frame loop that brings the two together.
+import ./jukebox
 import ./music/speaker { Speaker }
 import ./music/synth { Note }
 import ./picture/pose { Pose }
 import ./rest
 import ./rules/beat_finder { Sound }
 import ./rules/bird { Bird }
+import ./rules/choice { Occasion }
 import ./saved
 import ./speech
 
@@ -45,7 +47,7 @@ pub fn applaud() {
 }
 
 pub fn nap() {
-  if not @bird.lie_down() { speech.blurt(:wide_awake) }
+  if @bird.lie_down() { jukebox.stop() } else { speech.blurt(:wide_awake) }
 }
 
 // A rest may end at any moment, since the page can be left open, or the computer put to sleep.
@@ -79,7 +81,8 @@ task animate {
 
 fn advance(time: Int) {
   elapsed = max(0, time - @now)
-  match @bird.advance(@queued, time, saved.memory, :jam) {
+  occasion: Occasion = if jukebox.playing is none { :jam } else { :show }
+  match @bird.advance(@queued, time, saved.memory, occasion) {
     some(:rested) => rest.finish_nap()
     some(:woken) => speech.blurt(:woken)
     none => {}

@@ -1,4 +1,5 @@
 // One line under the bird, which says what's worth doing next.
+import ../jukebox
 import ../perch
 import ../rules/names { name_of }
 import ../saved
@@ -21,7 +22,14 @@ fn advice() -> Text {
     if not saved.memory.tricks.has(lit.move) { return "Like the {move}? Applaud to keep it." }
   }
 
-  if bird.dance is not none { return "Keep the beat going, or slyly change the tempo." }
+  if jukebox.playing is not none {
+    return "Try moving the tempo. {name} has to follow it by ear."
+  }
+
+  if bird.dance is not none {
+    return "Keep the beat going, and see what {name} comes up with."
+  }
+
   if not bird.ear.sounds.is_empty() { return "Keep it steady. {name} is working out the pulse." }
   if bird.is_sleepy() and @has_something_to_learn {
     return "Let {name} nap, to make new moves stick."

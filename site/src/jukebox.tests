@@ -1,0 +1,82 @@
+import test_tabs { css, wait }
+import ./music/speaker { Speaker }
+import ./rules/samples { fanned_bows, stomps, twirl_and_hop }
+import ./visitor { Silence, arrive, arrive_knowing, guess }
+
+with test_tabs, Speaker = Silence {}
+
+test "the bird follows the tempo slider by ear, and so lags behind it" {
+  tab = arrive()
+  tab.click("Billabong Boogie")
+  wait(6s)
+  expect guess(tab) == "116"
+  tab.type("Tempo", "160")
+  wait(500ms)
+  expect tab.texts(css(".tempo")) == ["160 bpm"] and (guess(tab).to_int() else 0) is 110..=122
+  wait(7s)
+  expect guess(tab) == "160"
+}
+
+test "one tune replaces another, and a second press stops it" {
+  tab = arrive()
+  tab.click("Galah Galop")
+  wait(2s)
+  tab.click("Gumnut Reggae")
+  wait(8s)
+  expect guess(tab) == "80" and tab.texts(css("[aria-pressed=true]")) == ["Gumnut Reggae"]
+  tab.click("Gumnut Reggae")
+  played = Speaker.play.calls.size
+  wait(3s)
+  expect guess(tab) == "" and Speaker.play.calls.size == played
+}
+
+test "the bird performs its repertoire, but not a move that the tune is too fast for" {
+  tab = arrive_knowing([stomps, fanned_bows, twirl_and_hop])
+  tab.click("Galah Galop")
+  var performed = Set<Text>()
+  for _ in 0..25 {
+    wait(1s)
+    for name in tab.texts(css(".dancing h3")) {
+      expect tab.is_visible("From the repertoire") and tab.texts(css(".billing strong")) == [name]
+      performed.add(name)
+    }
+  }
+
+  expect performed.size == 2
+    and performed.has("Outback Stomp")
+    and performed.has("Sunday Royal Bow")
+}
+
+test "the sly DJ changes the tempo until it's switched off" {
+  tab = arrive()
+  tab.click("Sly DJ")
+  tab.click("Galah Galop")
+  wait(16s)
+  changed = tab.value("Tempo")
+  expect (changed.to_int() else 0) is 122..=146
+  tab.click("Sly DJ")
+  wait(16s)
+  expect tab.value("Tempo") == changed and guess(tab) == changed
+}
+
+test "a nap stops the tune, whose last notes don't wake the bird" {
+  tab = arrive()
+  tab.click("Galah Galop")
+  wait(9s)
+  tab.click("Nap")
+  wait(5s)
+  expect tab.count(css(".snore")) == 3 and tab.is_disabled("Tempo")
+}
+
+test "a tune waits while its tab is hidden, and the bird then finds it again" {
+  tab = arrive()
+  tab.click("Wattle Waltz")
+  wait(3s)
+  tab.hide()
+  played = Speaker.play.calls.size
+  wait(1m)
+  expect Speaker.play.calls.size == played
+  tab.show()
+  wait(5s)
+  expect guess(tab) == "144"
+}
