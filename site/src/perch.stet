@@ -7,6 +7,7 @@ import ./rest
 import ./rules/beat_finder { Sound }
 import ./rules/bird { Bird }
 import ./rules/choice { Occasion }
+import ./rules/moves { Move }
 import ./saved
 import ./speech
 
@@ -43,6 +44,14 @@ pub fn applaud() {
     speech.blurt(:delighted)
   } else if @bird.spotlight is none {
     speech.blurt(:baffled)
+  }
+}
+
+pub fn ask_for(move: Move) {
+  match @bird.ask_for(move) {
+    some(:too_fast) => speech.blurt(:too_fast)
+    some(:bored) => speech.blurt(:bored)
+    none => if not @is_dancing and not @bird.is_napping() { speech.blurt(:needs_music) }
   }
 }
 

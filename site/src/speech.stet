@@ -5,6 +5,9 @@ pub table Remark | words: Str {
   baffled        | "What did I do?"
   wide_awake     | "Dance first!"
   woken          | "I was asleep!"
+  too_fast       | "Too fast for it!"
+  bored          | "Bored of that!"
+  needs_music    | "Music, please!"
 }
 
 pub var remark: Remark? = none

@@ -1,7 +1,7 @@
 // The bird from moment to moment: it listens, chooses and dances.
 import random { Rng }
 import ./beat_finder { Sound }
-import ./choice { Boredom, Occasion, choose }
+import ./choice { Boredom, Occasion, Refusal, choose, refusal }
 import ./dance { Dance }
 import ./ear { Ear }
 import ./memory { Memory }
@@ -33,6 +33,7 @@ pub type Bird {
   pub readonly dance: Dance? = none,
   pub readonly boredom: Boredom = Boredom(),
   pub readonly spotlight: Spotlight? = none,
+  pub readonly request: Move? = none,
   beats_since_rest: Int = 0,
   nap_started: Int? = none,
   rng: Rng,
@@ -52,6 +53,16 @@ pub fn Bird.advance(
   if @nap_started is some(started) { return @keep_napping(started) }
   @keep_dancing(memory, occasion)
   @aim_spotlight()
+  none
+}
+
+// Asks for a move to be danced next. Returns the reason, if the bird already knows that it won't.
+pub fn Bird.ask_for(edit self, move: Move) -> Refusal? {
+  if @ear.pulse() is some(pulse) and refusal(move, @boredom, pulse.period) is some(reason) {
+    return reason
+  }
+
+  @request = move
   none
 }
 
@@ -146,6 +157,12 @@ fn Bird.move_after(
   occasion: Occasion,
 ) -> Move {
   claim result.fits(period)
+  claim result == groove() or not @boredom.is_bored_of(result)
+
+  // The tempo may have changed since the request, or the move may have been forgotten.
+  if @request.take() is some(move) and memory.tricks.has(move) {
+    if refusal(move, @boredom, period) is none { return move }
+  }
 
   // After a move that it isn't sure of, the bird keeps time and waits to hear what you thought.
   if finished != groove() and not memory.has_learned(finished) { return groove() }

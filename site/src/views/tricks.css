@@ -25,3 +25,5 @@ h3 { margin: 0; font-size: 1rem }
 p { margin: 0; color: var(--muted-foreground); font-size: 0.76rem; line-height: 1.35 }
 .facts { display: flex; flex-wrap: wrap; align-items: center; gap: 2px 8px; margin-top: 3px; color: var(--foreground) }
 .buttons { display: grid }
+.stale { color: #ffb070 }
+.requested { color: var(--primary-foreground); background: var(--primary) }

@@ -9,7 +9,10 @@ import ../rules/names { describe, name_of }
 import ../saved
 import ./billing { BeatDots }
 
+// The bird changes at every frame, so the cards follow only these parts of it.
 live current_move = perch.bird.dance?.move
+live request = perch.bird.request
+live boredom = perch.bird.boredom
 
 pub view Tricks() {
   live practicing = saved.memory.practicing()
@@ -47,8 +50,18 @@ view Card(move: Move) {
       <h3>{@name}</h3>
       <p class="steps">{describe(move)}</p>
       <p class="facts"><BeatDots move={move} lit={move.beats()}/>{facts(move)}</p>
+      if @boredom.is_bored_of(move) { <p class="stale">"Bored of this for now"</p> }
     </div>
     <div class="buttons">
+      <button
+        class="ghost icon small"
+        class.requested={@request == move}
+        aria-label="Ask for {@name}"
+        data-tip="Ask for it next"
+        on.click={perch.ask_for(move)}
+      >
+        <Icon name={icons.play}/>
+      </button>
       <button
         class="ghost icon small"
         aria-label="Forget {@name}"

@@ -1,4 +1,4 @@
-import test_tabs { css, wait }
+import test_tabs { becomes_true, css, wait }
 import ../music/speaker { Speaker }
 import ../rules/samples { fanned_bows, stomps, twirl_and_hop }
 import ../visitor { Silence, applaud_a_move, arrive, arrive_knowing }
@@ -51,4 +51,37 @@ test "a damaged save gives a new bird that can still learn" {
   tab.reload()
   name = applaud_a_move(tab)
   expect tab.texts(css(".trick h3")) == [name]
+}
+
+test "a move that's asked for in silence is danced first" {
+  tab = arrive_knowing([stomps, fanned_bows, twirl_and_hop])
+  name = each("Outback Stomp", "Sunday Royal Bow")
+  tab.click("Ask for {name}")
+  expect tab.texts(css(".bubble")) == ["Music, please!"]
+  expect applaud_a_move(tab) == name
+}
+
+test "a request is refused if the tune is too fast for it" {
+  tab = arrive_knowing([twirl_and_hop])
+  tab.click("Wattle Waltz")
+  wait(5s)
+  tab.click("Ask for {name_of(twirl_and_hop)}")
+  expect tab.texts(css(".bubble")) == ["Too fast for it!"] and tab.count(css(".requested")) == 0
+}
+
+test "asking for a move over and over bores the bird, until it has had a nap" {
+  tab = arrive_knowing([stomps])
+  tab.click("Galah Galop")
+  for _ in 0..3 {
+    expect not tab.is_visible("Bored of this for now")
+    tab.click("Ask for Outback Stomp")
+    expect becomes_true(10s, () => tab.count(css(".requested")) == 0)
+  }
+
+  tab.click("Ask for Outback Stomp")
+  expect tab.texts(css(".bubble")) == ["Bored of that!"] and tab.is_visible("Bored of this for now")
+  wait(4s)
+  tab.click("Nap")
+  wait(7s)
+  expect not tab.is_visible("Bored of this for now")
 }
