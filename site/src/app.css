@@ -12,5 +12,5 @@
 header { grid-column: 1 / -1; display: flex; align-items: center; justify-content: space-between; gap: 8px }
 h1 { margin: 0; font-size: clamp(1.25rem, 5vw, 1.7rem) }
 h1 em { color: var(--primary) }
-main { display: flex; flex-direction: column; gap: 10px }
+main { display: flex; flex-direction: column; gap: 10px; outline: none }
 aside { display: flex; flex-direction: column; gap: 10px; overflow-y: auto; scrollbar-width: thin }

@@ -7,6 +7,7 @@ import ./music/speaker { Speaker, WebAudio }
 import ./saved
 import ./views/hearing { Hearing }
 import ./views/pads { Pads }
+import ./views/profile { Profile }
 import ./views/records { Records }
 import ./views/stage { Stage }
 import ./views/tricks { Tricks }
@@ -18,12 +19,13 @@ claim before saved.forget(_) { dialog.confirm returned true }
 view Page() {
   <div class="page dark" on.keydown={keys.press(event)}>
     <header><h1>"Dancing With a " <em>"Cockatoo"</em></h1></header>
-    <main>
+    <main id="floor" tabindex="-1">
       <Stage/>
       <Hearing/>
       <Pads/>
     </main>
     <aside>
+      <Profile/>
       <Records/>
       <Tricks/>
     </aside>

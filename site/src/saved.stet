@@ -3,10 +3,16 @@ import storage
 import ./rules/memory { Memory }
 import ./rules/moves { Move }
 
+pub const default_name = "Biscuit"
+
 live slot = storage.slot("cockatoo", Memory())
+live name_slot = storage.slot<Text>("cockatoo-name", default_name)
 
 pub live memory = @slot.value
-pub const name = "Biscuit"
+pub live typed_name = @name_slot.value
+pub live name: Text = if @typed_name.is_blank() { default_name } else { @typed_name.trim() }
+
+pub fn rename(typed: Str) { @name_slot.set(typed) }
 
 pub fn applaud(move: Move) { @slot.change(it => it.applaud(move)) }
 

@@ -9,28 +9,29 @@ const flourishes: List<Text> = """
   .list()
   .map(word => copy word)
 
-table words_for(gesture: Gesture) -> (Str, Str) {
-  :nod      => ("Nodding", "Nod")
-  :bow      => ("Courtly", "Bow")
-  :headbang => ("Metal", "Headbang")
-  :sway     => ("Dreamy", "Sway")
-  :peek     => ("Nosy", "Peekaboo")
-  :roll     => ("Loopy", "Roll")
-  :tap      => ("Tapping", "Tap")
-  :patter   => ("Twinkle", "Tiptoe")
-  :stomp    => ("Thunder", "Stomp")
-  :hop      => ("Pogo", "Hop")
-  :kick     => ("Karate", "Can-can")
-  :shuffle  => ("Sideways", "Shuffle")
-  :twirl    => ("Cyclone", "Twirl")
-  :flick    => ("Flicking", "Flick")
-  :fan      => ("Royal", "Sunburst")
-  :ripple   => ("Breezy", "Ripple")
-  :quiver   => ("Fizzy", "Shimmy")
-  :shrug    => ("Casual", "Shrug")
-  :flap     => ("Flying", "Flutter")
-  :wave     => ("Disco", "Wave")
-  :spread   => ("Soaring", "Angel")
+// Gives an adjective, a name for a move that the gesture leads, and one for a dancer who loves it.
+table words_for(gesture: Gesture) -> (Str, Str, Str) {
+  :nod      => ("Nodding", "Nod", "A nodder")
+  :bow      => ("Courtly", "Bow", "A courtier")
+  :headbang => ("Metal", "Headbang", "A metalhead")
+  :sway     => ("Dreamy", "Sway", "A romantic")
+  :peek     => ("Nosy", "Peekaboo", "A busybody")
+  :roll     => ("Loopy", "Roll", "A hypnotist")
+  :tap      => ("Tapping", "Tap", "A tap dancer")
+  :patter   => ("Twinkle", "Tiptoe", "A ballerina")
+  :stomp    => ("Thunder", "Stomp", "A thunderfoot")
+  :hop      => ("Pogo", "Hop", "A punk")
+  :kick     => ("Karate", "Can-can", "A cabaret star")
+  :shuffle  => ("Sideways", "Shuffle", "A smooth operator")
+  :twirl    => ("Cyclone", "Twirl", "A whirlwind")
+  :flick    => ("Flicking", "Flick", "A fidget")
+  :fan      => ("Royal", "Sunburst", "A show-off")
+  :ripple   => ("Breezy", "Ripple", "A surfer")
+  :quiver   => ("Fizzy", "Shimmy", "A live wire")
+  :shrug    => ("Casual", "Shrug", "A cool customer")
+  :flap     => ("Flying", "Flutter", "An aviator")
+  :wave     => ("Disco", "Wave", "A disco legend")
+  :spread   => ("Soaring", "Angel", "A diva")
 }
 
 // Gives a name such as "Cheeky Royal Bow".
@@ -38,13 +39,22 @@ pub fn name_of(move: Move) -> Text {
   gestures = move.gestures()
   var mix = move.beats()
   for gesture in gestures { mix = (mix * 7 + Int(gesture)) % flourishes.size }
-  noun = words_for(gestures[0]).1
+  (_, noun, _) = words_for(gestures[0])
   second = gestures.get(1) else return "{flourishes[mix]} {noun}"
-  "{flourishes[mix]} {words_for(second).0} {noun}"
+  (adjective, _, _) = words_for(second)
+  "{flourishes[mix]} {adjective} {noun}"
 }
 
 // Gives words such as "bows with crest fans, then hops".
 pub fn describe(move: Move) -> Text {
   steps = move.steps.map(step => step.gestures().map(gesture => gesture.label).join(" with "))
   steps.join(", then ")
+}
+
+// Sums up a dancer by its favorite gestures, of which the best loved comes first.
+pub fn title_of(favorites: [Gesture]) -> Text {
+  first = favorites.first() else return "A fledgling with no style yet"
+  (_, _, dancer) = words_for(first)
+  second = favorites.get(1) else return "{dancer} through and through"
+  "{dancer} with a weakness for {second.label}"
 }
