@@ -6,6 +6,7 @@ import ./keys
 import ./music/speaker { Speaker, WebAudio }
 import ./saved
 import ./views/hearing { Hearing }
+import ./views/help { Help }
 import ./views/pads { Pads }
 import ./views/profile { Profile }
 import ./views/records { Records }
@@ -18,7 +19,10 @@ claim before saved.forget(_) { dialog.confirm returned true }
 
 view Page() {
   <div class="page dark" on.keydown={keys.press(event)}>
-    <header><h1>"Dancing With a " <em>"Cockatoo"</em></h1></header>
+    <header>
+      <h1>"Dancing With a " <em>"Cockatoo"</em></h1>
+      <Help/>
+    </header>
     <main id="floor" tabindex="-1">
       <Stage/>
       <Hearing/>
