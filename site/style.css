@@ -1,18 +1,21 @@
 @import "stet/look";
 
-@palette { color: #8b5fd0 }
+@palette { color: #ffd83a; gray: cool }
 
 :root {
   --radius: 12px;
   --font-heading: "Iowan Old Style", "Palatino Linotype", Palatino, Georgia, serif;
-  --background: #16122a;
-  --card: #221c3d;
-  --popover: #2a2349;
-  --border: #38305c;
-  --primary: #ffd83a;
-  --primary-foreground: #2a2005;
-  --primary-text: #ffd83a;
+
+  /* The page is always dark on a screen, so the light colors are only for paper. */
+  --background: light-dark(#fff, #16122a);
+  --card: light-dark(#fff, #221c3d);
+  --popover: light-dark(#fff, #2a2349);
+  --muted-foreground: light-dark(#555, #b4abd2);
+  --border: light-dark(#ddd, #38305c);
+  --accent: light-dark(#eee, #38305c);
 }
+
+h1, h2, h3 { font-family: var(--font-heading); letter-spacing: 0 }
 
 /* Each part of the body has one color, wherever it's shown. */
 [data-part="head"] { --part: #ff9c8a }

@@ -18,12 +18,12 @@ with Speaker = WebAudio {}
 claim before saved.forget(_) { dialog.confirm returned true }
 
 view Page() {
-  <div class="page dark" on.keydown={keys.press(event)}>
+  <div id="room" class="page dark" tabindex="-1" on.keydown={keys.press(event)}>
     <header>
       <h1>"Dancing With a " <em>"Cockatoo"</em></h1>
       <Help/>
     </header>
-    <main id="floor" tabindex="-1">
+    <main>
       <Stage/>
       <Hearing/>
       <Pads/>

@@ -1,5 +1,6 @@
-import test_tabs { open_tab, role }
-import ./visitor { Silence, arrive }
+import test_tabs { css, open_tab, role, wait }
+import ./rules/samples { fanned_bows, twirl_and_hop }
+import ./visitor { Silence, arrive, arrive_knowing }
 
 test "the page shows the bird" with test_tabs {
   expect open_tab("/").is_visible(role(:img, "A cockatoo on a branch"))
@@ -12,4 +13,16 @@ test "the keys don't drum while the guide is open" with test_tabs, Speaker = Sil
   tab.click("Let's dance")
   tab.press("j")
   expect Speaker.play.calls.map(call => call.args.note.voice) == [:snare]
+}
+
+test "on a phone the page fits, and the bird stays in sight above the jukebox"
+    with test_tabs, Speaker = Silence {} {
+  tab = arrive_knowing([fanned_bows, twirl_and_hop])
+  tab.resize(360, 740)
+  tab.click("Billabong Boogie")
+  tab.scroll_by(css(".jukebox"), 0.0, 500.0)
+  wait(1s)
+  expect not tab.overflows_horizontally(css("html"))
+    and not tab.overflows_horizontally(css(".records"))
+  expect tab.bounding_box(css(".stage")).y == 0.0
 }

@@ -1,4 +1,4 @@
-.star { fill: #ffeede; opacity: 0.6 }
+.star { fill: #ffeede; opacity: 0.35 }
 .halo { fill: #ff9c7a; opacity: 0.1 }
 .far-hills { fill: #8d3f73 }
 .near-hills { fill: #4a2860 }

@@ -21,7 +21,7 @@ table words_for(gesture: Gesture) -> (Str, Str, Str) {
   :patter   => ("Twinkle", "Tiptoe", "A ballerina")
   :stomp    => ("Thunder", "Stomp", "A thunderfoot")
   :hop      => ("Pogo", "Hop", "A punk")
-  :kick     => ("Karate", "Can-can", "A cabaret star")
+  :kick     => ("Karate", "Cancan", "A cabaret star")
   :shuffle  => ("Sideways", "Shuffle", "A smooth operator")
   :twirl    => ("Cyclone", "Twirl", "A whirlwind")
   :flick    => ("Flicking", "Flick", "A fidget")

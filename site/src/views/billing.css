@@ -5,3 +5,8 @@
 .dots { display: inline-flex; gap: 3px }
 .dots i { width: 0.65em; height: 0.65em; border-radius: 50%; background: var(--part); opacity: 0.3 }
 .dots .lit { opacity: 1 }
+
+@media (width < 1000px) {
+  .billing { top: 14px; right: 14px; gap: 3px }
+  .billing small { font-size: 0.62rem; letter-spacing: 0.02em; white-space: nowrap }
+}

@@ -4,6 +4,6 @@
   margin: 0;
   padding: 14px 14px 9px;
   background: linear-gradient(transparent, #33204a 60%);
-  font: 1.15rem/1.2 var(--font-heading);
+  font: clamp(0.9rem, 2.4vw, 1.15rem) / 1.15 var(--font-heading);
   text-align: center;
 }

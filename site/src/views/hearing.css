@@ -13,3 +13,10 @@ text { fill: var(--muted-foreground); font-size: 12px }
 .paces b { color: var(--part) }
 .paces path { stroke: var(--border); stroke-width: 3; stroke-linecap: round }
 .paces circle { fill: var(--part) }
+
+@media (width < 640px) {
+  .hearing { grid-template-columns: minmax(0, 1fr) }
+  .paces { grid-template-columns: repeat(3, 1fr); padding: 6px 12px 8px; font-size: 0.75rem }
+  .paces li { display: block }
+  .paces svg { display: none }
+}

@@ -6,11 +6,12 @@ pub view Help() {
   var is_open = false
 
   <button class="ghost" aria-label="How it works" on.click={@is_open = true}>
-    <Icon name={icons.feather}/><span class="wide-only">"How it works"</span>
+    <Icon name={icons.info}/><span class="wide-only">"How it works"</span>
   </button>
   if @is_open {
     <dialog.Dialog aria-label="How it works" on.close={@is_open = false}>
       <h2>"How to raise a dancer"</h2>
+      <p>"Your bird lives in this browser, and remembers what you teach it."</p>
       <Tip title="It only has its ears.">
         "Every letter key is a drum. The bird guesses the next beat from the sounds so far, "
         "even with the jukebox, so a sudden change takes it a moment."

@@ -30,3 +30,9 @@
 .applause.deserved { color: var(--primary-foreground); background: var(--skin) }
 .nap { --skin: #d3b5ff }
 .nap small { color: inherit }
+
+@media (width < 640px) {
+  .pads { grid-template-columns: repeat(4, 1fr); gap: 8px }
+  .applause, .nap { grid-column: span 2; height: 64px }
+  .pad kbd { display: none }
+}

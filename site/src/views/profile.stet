@@ -19,7 +19,7 @@ pub view Profile() {
           placeholder={saved.default_name}
           value={saved.typed_name}
           on.input={saved.rename(value)}
-          on.keydown.enter={Window.focus("floor")}
+          on.keydown.enter={Window.focus("room")}
         />
         <Icon name={icons.pencil}/>
       </label>

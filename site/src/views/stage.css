@@ -1,4 +1,4 @@
-.stage { position: relative; flex: 1; min-height: 340px; overflow: hidden; border-radius: 20px; color: #fff6ec }
+.stage { position: relative; flex: 1; min-height: 300px; overflow: hidden; border-radius: 20px; color: #fff6ec }
 .stage > svg { position: absolute; inset: 0; width: 100%; height: 100% }
 .performer { will-change: transform }
 .thought { fill: #fff6ec; font: italic 700 54px var(--font-heading) }
@@ -22,4 +22,15 @@ g:nth-child(even) > .heart { fill: #ffb3c1 }
   from { scale: 0.3 }
   20%, 60% { opacity: 1 }
   to { translate: 0 -150px }
+}
+
+@media (width < 1000px) {
+  .stage { flex: none; height: 44svh }
+  .stage > svg { height: calc(100% - 22px); overflow: visible }
+  .guess { top: 12px; left: 14px }
+  .guess strong { font-size: 2rem }
+}
+
+@media (width < 1000px) and (height >= 640px) {
+  .stage { position: sticky; top: 0; z-index: 1; box-shadow: 0 0 0 10px var(--background) }
 }

@@ -1,4 +1,4 @@
-.tricks { display: grid; gap: 8px; outline: none }
+.tricks { display: grid; align-content: start; gap: 8px; overflow-y: auto; outline: none; scrollbar-width: thin }
 h2 { display: flex; align-items: baseline; justify-content: space-between; margin: 4px 4px 0; font-size: 1.15rem }
 h2 small { color: var(--muted-foreground); font: 0.8rem var(--font-sans); letter-spacing: 0 }
 ul { display: grid; gap: 6px; margin: 0; padding: 0 }
@@ -21,7 +21,7 @@ ul { display: grid; gap: 6px; margin: 0; padding: 0 }
 
 .trick.dancing { border-color: var(--primary) }
 .portrait { width: 64px; height: 64px; border-radius: 10px; background: linear-gradient(#71357c, #ee7d72) }
-h3 { margin: 0; font-size: 1rem }
+h3 { margin: 0; font-size: 1.05rem }
 p { margin: 0; color: var(--muted-foreground); font-size: 0.76rem; line-height: 1.35 }
 .facts { display: flex; flex-wrap: wrap; align-items: center; gap: 2px 8px; margin-top: 3px; color: var(--foreground) }
 .buttons { display: grid }

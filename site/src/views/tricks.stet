@@ -43,7 +43,7 @@ view Card(move: Move) {
   live name = name_of(move)
 
   <li class="trick" class.dancing={@current_move == move}>
-    <svg class="portrait" viewBox="-185 -355 370 370" aria-hidden="true">
+    <svg class="portrait" viewBox="-205 -385 410 410" aria-hidden="true">
       <Cockatoo pose={pose.portrait(move.steps[0])}/>
     </svg>
     <div>
