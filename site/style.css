@@ -12,7 +12,7 @@
   --popover: light-dark(#fff, #2a2349);
   --muted-foreground: light-dark(#555, #b4abd2);
   --border: light-dark(#ddd, #38305c);
-  --accent: light-dark(#eee, #38305c);
+  --accent: light-dark(#eee, #2d2650);
 }
 
 h1, h2, h3 { font-family: var(--font-heading); letter-spacing: 0 }

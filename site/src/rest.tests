@@ -28,7 +28,7 @@ test "a drum spoils a nap, but the move is kept for the next one" {
   tire_out(tab)
   tab.click("Nap")
   wait(500ms)
-  expect guess(tab) == ""
+  expect guess(tab) == "" and tab.count(css(".expected")) == 0
   wait(2s)
   drum(tab, 1)
   expect tab.texts(css(".bubble")) == ["I was asleep!"]

@@ -114,10 +114,10 @@ pub fn portrait(step: Step) -> Pose {
 }
 
 table fullest_moment(gesture: Gesture, part: Part) -> F64 {
-  :twirl or :shuffle | _               => 0.8
-  :wave              | _               => 1.0
-  _                  | :head or :crest => 1.0
-  _                  | :feet or :wings => 0.5
+  :twirl | _               => 0.85
+  :wave  | _               => 1.0
+  _      | :head or :crest => 1.0
+  _      | :feet or :wings => 0.5
 }
 
 // With nothing to dance to, the bird breathes and looks about.

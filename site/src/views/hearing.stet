@@ -45,6 +45,7 @@ fn place_of(time: Int) -> Text {
 }
 
 fn expected_beats() -> List<Int> {
+  if perch.bird.is_napping() { return [] }
   pulse = perch.bird.ear.pulse() else return []
   first = pulse.beat_after(perch.now)
   List.filled_by(future_ms.ceil_div(pulse.period), beat => first + beat * pulse.period)
