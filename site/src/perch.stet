@@ -68,12 +68,11 @@ task notice_full_rest {
 }
 
 task record_dancing {
-  run while @is_dancing
-
   loop {
+    await until @is_dancing
     wake_if_rested()
     saved.note_dancing(Clock.now())
-    await sleep(20s)
+    await sleep(10s)
 
     // A hidden tab has no frames, so a bird that was left in mid-move counts as resting.
     _ = await Window.next_frame()

@@ -121,10 +121,13 @@ fn Bird.aim_spotlight(edit self) {
 }
 
 fn Bird.keep_dancing(edit self, memory: Memory, occasion: Occasion) {
-  // A move that begins now is one that the body can finish at the tempo that's now estimated.
-  claim if @dance is some(dance) and dance.move != (old @dance)?.move {
+  // Unless it's carrying on with a move, it has begun one that fits the tempo that it now
+  // estimates.
+  claim if @dance is some(dance) and not carries_on(old @dance, dance) {
     @ear.pulse() is some(pulse) and dance.move.fits(pulse.period)
   }
+
+  claim (@dance is none) == (@ear.pulse() is none)
 
   pulse = @ear.pulse() else {
     @dance = none
@@ -137,6 +140,12 @@ fn Bird.keep_dancing(edit self, memory: Memory, occasion: Occasion) {
   } else {
     @dance = Dance(groove(), pulse, pulse.beat_after(@ear.now) - pulse.period)
   }
+}
+
+spec fn carries_on(before: Dance?, after: Dance) -> Bool {
+  earlier = before else return false
+  after == earlier
+    or (after.move == earlier.move and after.beats_done() == earlier.beats_done() + 1)
 }
 
 fn Bird.finish_beat(edit self, dance: Dance, pulse: Pulse, memory: Memory, occasion: Occasion) {

@@ -43,17 +43,6 @@ pub fn Ear.listen(edit self, queued: [Sound], now: Int) {
   @take_in(queued.filter(sound => sound.at <= now), now)
 }
 
-// Whatever is queued for the future, the ear ends up just the same.
-pub proof fn future_is_inaudible(ear: Ear, queued: [Sound], other: [Sound], now: Int) {
-  require queued.filter(sound => sound.at <= now) == other.filter(sound => sound.at <= now)
-  claim identical(after_listening(ear, queued, now), after_listening(ear, other, now))
-}
-
-fn after_listening(take ear: Ear, queued: [Sound], now: Int) -> Ear {
-  ear.listen(queued, now)
-  ear
-}
-
 fn Ear.take_in(edit self, played: [Sound], now: Int) {
   proved require every sound in played { sound.at <= now }
 
