@@ -26,3 +26,11 @@ test "on a phone the page fits, and the bird stays in sight above the jukebox"
     and not tab.overflows_horizontally(css(".records"))
   expect tab.bounding_box(css(".stage")).y == 0.0
 }
+
+test "random use, with the browser's real audio, breaks nothing" with test_tabs {
+  set_time_limit(2m)
+  tab = arrive_knowing([fanned_bows, twirl_and_hop])
+  tab.click("Wattle Waltz")
+  wait(3s)
+  tab.run_random_steps(30)
+}
