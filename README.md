@@ -26,7 +26,8 @@ The proofs are about calls that return, and don't rule out a panic.
 
 **It chooses moves that its body can finish at the estimated tempo.**
 - Proved: it starts only moves that fit its estimate at that moment. However the tempo then changes, it never plans a beat too short for the swings that it's making. Of the paces that are possible for a gesture, it picks the one nearest to that part's own speed.
-- Only tested: that the drawing follows the plan, and the top tempo on each card.
+- Each idea for a move is checked as it's chosen, and the bird just keeps time if one fails.
+- Only tested: that its ideas pass that check, that the drawing follows the plan, and the top tempo on each card.
 
 **Every learned move lasts a whole number of beats.**
 - Proved: a move has from 1 to 12 whole beats, and a dance goes through them one at a time, with no gap, and runs out just after the last. Losing the pulse, a nap or a stalled page can cut a dance short.

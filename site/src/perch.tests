@@ -41,3 +41,13 @@ test "Space applauds without pressing the button that has the focus" {
   tab.press_in("Boom", "space")
   expect Speaker.play.calls.map(call => call.args.note.voice) == [:applause]
 }
+
+test "the caption and the billing both change once a move has been applauded" {
+  tab = arrive()
+  drum(tab, 9)
+  name = tab.texts(css(".billing strong"))[0]
+  expect tab.is_visible("Like the {name}? Applaud to keep it.")
+  tab.press("space")
+  expect tab.is_visible("Biscuit will remember that you liked the {name}.")
+  expect tab.texts(css(".billing small")) == ["Practicing"]
+}

@@ -8,6 +8,7 @@ with test_tabs, Speaker = Silence {}
 fn tire_out(tab: BrowserTab) { drum(tab, 16) }
 
 test "a nap makes an applauded move stick" {
+  set_time_limit(2m)
   tab = arrive()
   name = applaud_a_move(tab)
   tire_out(tab)
@@ -43,7 +44,9 @@ test "the bird won't nap until it has danced, or twice in a row" {
   tab = arrive()
   tab.click("Nap")
   expect tab.texts(css(".bubble")) == ["Dance first!"]
+  expect tab.is_visible("not sleepy yet")
   drum(tab, 24)
+  expect tab.is_visible("ready for one")
   tab.click("Nap")
   wait(7s)
   expect tab.has_text(css(".toast"), "had no new moves to learn")

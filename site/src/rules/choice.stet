@@ -72,11 +72,11 @@ table eagerness(occasion: Occasion, is_learned: Bool) -> F64 {
   :jam  | false => 2.0
   :jam  | true  => 1.0
   :show | false => 0.5
-  :show | true  => 6.0
+  :show | true  => 20.0
 }
 
 // How often it invents, however good its tricks are.
 table curiosity(occasion: Occasion) -> F64 {
   :jam  => 0.5
-  :show => 0.15
+  :show => 0.1
 }
