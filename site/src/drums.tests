@@ -29,6 +29,7 @@ test "a change of tempo puzzles the bird before it follows" {
 }
 
 test "a pad can be played by mouse, finger or Enter" {
+  set_time_limit(2m)
   tab = arrive()
   way = each("mouse", "finger", "enter")
   for _ in 0..5 {

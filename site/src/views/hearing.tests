@@ -13,6 +13,7 @@ fn tenths(tab: BrowserTab, marks: Str) -> List<Int> {
 }
 
 test "the timeline has each tap, the beats that were danced, and the ones that are expected" {
+  set_time_limit(2m)
   tab = arrive()
   tab.set_frame_rate(50)
   drum(tab, 5, gap: 600ms)

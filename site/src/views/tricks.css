@@ -17,11 +17,10 @@ ul { display: grid; gap: 6px; margin: 0; padding: 0 }
   border-radius: 14px;
   background: var(--card);
   transition: border-color 200ms;
-
-  /* A long list of portraits would slow every frame, if those out of sight were laid out too. */
-  content-visibility: auto;
-  contain-intrinsic-height: auto 64px;
 }
+
+/* A long list of portraits would slow every frame, if those out of sight were laid out too. */
+.trick:nth-child(n + 9) { content-visibility: auto; contain-intrinsic-height: auto 64px }
 
 .trick.dancing { border-color: var(--primary) }
 .portrait { width: 64px; height: 64px; border-radius: 10px; background: linear-gradient(#71357c, #ee7d72) }

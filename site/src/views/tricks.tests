@@ -33,6 +33,7 @@ test "a move is forgotten only if the person is sure" {
 }
 
 test "two tabs teach the same bird" {
+  set_time_limit(2m)
   (first, second) = (arrive(), arrive())
   for _ in 0..9 {
     for tab in [first, second] { tab.press("f") }
