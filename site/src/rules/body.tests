@@ -23,3 +23,26 @@ test "a swing has to fit in the beats that it's given" {
 test "each part idles with a gesture of its own" (part: Part) {
   expect idle_gesture(part).part == part
 }
+
+test "of the paces that it can manage, a part takes the nearest to its own speed" {
+  gesture = Gesture.all[each(0..Gesture.all.size)]
+  beats = each(1, 2, 4)
+  for period in 300..=1200 by 10 {
+    lengths = [period / 2, period, 2 * period, 4 * period].filter(
+      length => gesture.quickest_ms <= length <= beats * period
+    )
+    chosen = easiest_pace(gesture, beats, period).map(pace => pace.half_beats * period / 2)
+    expect (chosen is none) == lengths.is_empty()
+    length = chosen else continue
+    expect lengths.has(length)
+
+    // Strain is counted in whole percents, so anything closer than that is a tie.
+    for other in lengths {
+      expect distance(length, gesture.part) < distance(other, gesture.part) + 0.01
+    }
+  }
+}
+
+fn distance(swing_ms: Int, part: Part) -> F64 {
+  (F64(swing_ms) / F64(part.comfortable_ms)).ln().abs()
+}

@@ -1,6 +1,6 @@
 // A move while it's being danced. The bird commits itself to one beat at a time, so it can bend to
 // a change of tempo, but only as far as its body allows.
-import ./body { Pace, Part }
+import ./body { Pace, Part, easiest_pace }
 import ./moves { Move, Step }
 import ./pulse { Period, Pulse }
 
@@ -36,7 +36,17 @@ pub fn Dance.new(move: Move, pulse: Pulse, start: Int) -> Dance {
 
 pub fn Dance.step(self) -> Step { @move.steps[@step_index] }
 
-pub fn Dance.pace_of(self, part: Part) -> Pace { @step().pace_of(part, @period) }
+// The pace at which a part is drawn.
+pub fn Dance.pace_of(self, part: Part) -> Pace {
+  spec step = @move.steps[@step_index]
+  claim if easiest_pace(step.gesture_of(part), step.beats, @period) returns pace { result == pace }
+
+  // No swing is rushed in this beat, and none is left half done when the step ends.
+  claim result.half_beats * (@beat_end - @beat_start) >= 2 * step.gesture_of(part).quickest_ms
+  claim (2 * step.beats) % result.half_beats == 0
+
+  @step().pace_of(part, @period)
+}
 
 pub fn Dance.beats_done(self) -> Int {
   @move.steps[..@step_index].sum(step => Int(step.beats)) + @beat_in_step

@@ -26,3 +26,34 @@ test "each part swings at its own pace" {
   dance = Dance(stomps, Pulse { period: 400, anchor: 0 }, 0)
   expect Part.all.map(part => dance.swings_of(part, 200)) == [0.25, 0.5, 0.5, 0.125]
 }
+
+test "through any changes of tempo, a part makes whole swings, evenly and never too fast" (
+  move: Move,
+  part: Part,
+  first: Period,
+  later: List<Period>,
+) {
+  var period = first
+  while not move.fits(period) { period += 1 }
+  var dance = Dance(move, Pulse { period, anchor: 0 }, 0)
+  for step in move.steps {
+    var swings = 0.0
+    for _ in 0..step.beats {
+      (start, length) = (dance.beat_start, dance.beat_end - dance.beat_start)
+      expect dance.swings_of(part, start) == swings
+      made = dance.swings_of(part, start + length) - swings
+      expect 0.0 < made * F64(step.gesture_of(part).quickest_ms) <= F64(length)
+      early = dance.swings_of(part, start + 100) - swings
+      expect (early - made * 100.0 / F64(length)).abs() < 0.0001
+
+      // The drawing looks a little ahead, and mustn't run on into a beat that isn't planned yet.
+      swings += made
+      expect dance.swings_of(part, start + length + 35) == swings
+
+      period = later.get(dance.beats_done()) else period
+      dance = dance.after_beat(Pulse { period, anchor: 0 }) else dance
+    }
+
+    expect swings == swings.round()
+  }
+}

@@ -22,6 +22,10 @@ pub fn groove() -> Move {
 }
 
 pub fn Step.gesture_of(self, part: Part) -> Gesture {
+  claim result.part == part
+  claim if @lead.part == part { result == @lead }
+  claim if @lead.part != part and @partner?.part == part { result == @partner }
+
   if @lead.part == part { return @lead }
   if @partner is some(partner) and partner.part == part { return partner }
   idle_gesture(part)
@@ -47,7 +51,11 @@ pub fn Step.pace_of(self, part: Part, period: Period) -> Pace {
 }
 
 // Whether the body can finish this move at this tempo.
-pub fn Move.fits(self, period: Period) -> Bool { @steps.all(step => step.fits(period)) }
+pub fn Move.fits(self, period: Period) -> Bool {
+  claim result == every step in @steps { step.fits(period) }
+
+  @steps.all(step => step.fits(period))
+}
 
 pub fn Move.beats(self) -> Int {
   claim 1 <= result <= 12
