@@ -26,9 +26,23 @@ spec fn leaves_time(step: Step, period: Period, beat_ms: Int) -> Bool {
   }
 }
 
+// A beat ends on the predicted one that's nearest to a period after its start. If the body can't
+// make that, it ends as soon afterward as the body can.
+pub spec fn Dance.keeps_time_with(self, pulse: Pulse) -> Bool {
+  is_timely(@move.steps[@step_index], @period, @beat_start, @beat_end, pulse)
+}
+
+spec fn is_timely(step: Step, chosen_at: Period, start: Int, end: Int, pulse: Pulse) -> Bool {
+  beats = (start - pulse.anchor + pulse.period / 2).floor_div(pulse.period) + 1
+  predicted = pulse.anchor + beats * pulse.period
+  if leaves_time(step, chosen_at, predicted - start) { return end == predicted }
+  end > predicted and not leaves_time(step, chosen_at, end - 1 - start)
+}
+
 pub fn Dance.new(move: Move, pulse: Pulse, start: Int) -> Dance {
   proved require move.fits(pulse.period)
   claim result.move == move and result.period == pulse.period and result.beats_done() == 0
+  claim result.started == start and result.beat_start == start and result.keeps_time_with(pulse)
 
   beat_end = end_of_beat(move.steps[0], pulse.period, start, pulse)
   Dance { move, period: pulse.period, started: start, beat_start: start, beat_end }
@@ -59,6 +73,10 @@ pub fn Dance.after_beat(self, pulse: Pulse) -> Dance? {
     next.move == @move and next.beats_done() == @beats_done() + 1 and next.beat_start == @beat_end
   }
 
+  claim if result is some(next) {
+    next.started == @started and next.period == @period and next.keeps_time_with(pulse)
+  }
+
   is_step_over = @beat_in_step + 1 == @step().beats
   (step_index, beat_in_step) = if is_step_over {
     (@step_index + 1, 0)
@@ -75,6 +93,7 @@ pub fn Dance.after_beat(self, pulse: Pulse) -> Dance? {
 fn end_of_beat(step: Step, chosen_at: Period, start: Int, pulse: Pulse) -> Int {
   proved require step.fits(chosen_at)
   claim leaves_time(step, chosen_at, result - start)
+  claim is_timely(step, chosen_at, start, result, pulse)
 
   var end = pulse.beat_after(start + pulse.period / 2)
   for part in Part.all {
@@ -83,6 +102,14 @@ fn end_of_beat(step: Step, chosen_at: Period, start: Int, pulse: Pulse) -> Int {
   }
 
   end
+}
+
+// Unless the tempo has risen since a move was chosen, a bird that's on the beat stays exactly on
+// it. So the move lasts a whole number of the pulse's beats, and not just of its own.
+pub proof fn stays_on_the_beat(dance: Dance, pulse: Pulse) {
+  require dance.keeps_time_with(pulse) and pulse.has_beat_at(dance.beat_start)
+  require pulse.period >= dance.period
+  claim dance.beat_end == dance.beat_start + pulse.period and pulse.has_beat_at(dance.beat_end)
 }
 
 // How many beats of the step have gone by, with the fraction.

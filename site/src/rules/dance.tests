@@ -13,6 +13,25 @@ test "a move lands on each predicted beat, and then ends" {
   expect beat_ends(twirl_and_hop, Pulse { period: 500, anchor: 0 }) == [500, 1000, 1500]
 }
 
+test "at any steady tempo, every beat of a move is one of the pulse's" (move: Move, anchor: u16) {
+  period: Period = each(300, 353, 500, 899, 901, 1200)
+  if not move.fits(period) { return }
+  pulse = Pulse { period, anchor }
+  var dance: Dance? = Dance(move, pulse, anchor)
+  for beat in 1..=move.beats() {
+    expect dance?.beat_end == anchor + beat * period
+    dance = dance?.after_beat(pulse)
+  }
+
+  expect dance is none
+}
+
+test "a beat that starts off the pulse ends on it, as near as it can to a period later" {
+  // Two stomps take 560 ms, so from 441 on the body can't make the beat at 1000.
+  (start, end) = each((1, 1000), (440, 1000), (441, 1001), (499, 1059), (500, 2000), (999, 2000))
+  expect Dance(stomps, Pulse { period: 1000, anchor: 0 }, start).beat_end == end
+}
+
 test "a move bends to a new tempo" {
   expect beat_ends(stomps, Pulse { period: 400, anchor: 500 }) == [500, 900, 1300, 1700]
 }

@@ -12,10 +12,12 @@ pub data Pulse { period: Period, anchor: Int }
 
 pub fn Pulse.beats_a_minute(self) -> Int { (60_000 + @period / 2) / @period }
 
+pub spec fn Pulse.has_beat_at(self, time: Int) -> Bool { (time - @anchor).floor_mod(@period) == 0 }
+
 // Predicts the first beat that comes later than `time`.
 pub fn Pulse.beat_after(self, time: Int) -> Int {
   claim time < result <= time + @period
-  claim (result - @anchor).floor_mod(@period) == 0
+  claim @has_beat_at(result)
 
   @anchor + ((time - @anchor).floor_div(@period) + 1) * @period
 }
