@@ -38,6 +38,11 @@ pub type Bird {
   nap_started: Int? = none,
   rng: Rng,
 }
+  // It doesn't dance in its sleep.
+  claim @nap_started is none or @dance is none
+  // A request or applause can't interrupt a dance, and only `advance` tells the ear anything.
+  claim every pub method except [advance, lie_down] { @dance == old @dance }
+  claim every method except [advance] { @ear == old @ear }
 
 pub fn Bird.new(seed: Int) -> Bird { Bird { rng: random.new(seed) } }
 
@@ -49,11 +54,49 @@ pub fn Bird.advance(
   memory: Memory,
   occasion: Occasion,
 ) -> ignorable News? {
+  claim (@dance is none) == (old @is_napping() or @ear.pulse() is none)
+
+  // So long as it has a pulse, only a page that's 1.2 seconds late for a beat makes it drop a move.
+  claim if @dance is some(dance) and @ear.pulse() is some(pulse) {
+    if old @dance is some(earlier) and @ear.now < earlier.beat_end + 1200 {
+      if @ear.now < earlier.beat_end { dance == earlier } else { follows(earlier, dance, pulse) }
+    } else {
+      joins_in(dance, pulse, @ear.now)
+    }
+  }
+
   @ear.listen(queued, now)
   if @nap_started is some(started) { return @keep_napping(started) }
   @keep_dancing(memory, occasion)
   @aim_spotlight()
   none
+}
+
+// One beat follows another with no gap. It's the same move's next, unless that move has no more.
+spec fn follows(earlier: Dance, dance: Dance, pulse: Pulse) -> Bool {
+  if dance.beat_start != earlier.beat_end or not dance.keeps_time_with(pulse) { return false }
+  if earlier.beats_done() + 1 == earlier.move.beats() { return begins(dance, pulse) }
+  dance.move == earlier.move
+    and dance.beats_done() == earlier.beats_done() + 1
+    and dance.started == earlier.started
+    and dance.period == earlier.period
+}
+
+// The bird picks up a pulse by keeping time, from the latest beat.
+spec fn joins_in(dance: Dance, pulse: Pulse, now: Int) -> Bool {
+  dance.move == groove()
+    and begins(dance, pulse)
+    and dance.keeps_time_with(pulse)
+    and pulse.has_beat_at(dance.beat_start)
+    and now - pulse.period < dance.beat_start <= now
+}
+
+// This is the first beat of a move, which fits the tempo that the bird now estimates.
+spec fn begins(dance: Dance, pulse: Pulse) -> Bool {
+  dance.beats_done() == 0
+    and dance.started == dance.beat_start
+    and dance.period == pulse.period
+    and dance.move.fits(pulse.period)
 }
 
 // Asks for a move to be danced next. Returns the reason, if the bird already knows that it won't.
@@ -121,6 +164,8 @@ fn Bird.aim_spotlight(edit self) {
 }
 
 fn Bird.keep_dancing(edit self, memory: Memory, occasion: Occasion) {
+  proved require not @is_napping()
+
   // Unless it's carrying on with a move, it has begun one that fits the tempo that it now
   // estimates.
   claim if @dance is some(dance) and not carries_on(old @dance, dance) {
@@ -149,6 +194,8 @@ spec fn carries_on(before: Dance?, after: Dance) -> Bool {
 }
 
 fn Bird.finish_beat(edit self, dance: Dance, pulse: Pulse, memory: Memory, occasion: Occasion) {
+  proved require not @is_napping()
+
   @beats_since_rest += 1
   @dance = dance.after_beat(pulse)
   if @dance is not none { return }

@@ -28,6 +28,36 @@ test "it dances on through a pause, and stops in a silence" {
   expect bird.dance is none
 }
 
+test "a surprise doesn't stop the bird from finishing each move" {
+  (before, after) = each((600, 400), (400, 600), (1000, 300))
+  var bird = Bird(each(0..4)), puzzled_frames = 0, finished = 0
+  drum(edit bird, 8, period: before)
+  start = bird.ear.now
+  for elapsed in 50..10_000 by 50 {
+    earlier = bird.dance else panic("it should be dancing")
+    at = start + elapsed
+    sounds: List<Sound> = if elapsed % after == 0 { [Sound { at, weight: 10 }] } else { [] }
+    bird.advance(sounds, at, Memory(), :jam)
+    dance = bird.dance else panic("it should still be dancing")
+    if bird.ear.is_puzzled() { puzzled_frames += 1 }
+    if dance.started != earlier.started {
+      expect earlier.beats_done() + 1 == earlier.move.beats() and dance.started == earlier.beat_end
+      finished += 1
+    }
+  }
+
+  expect puzzled_frames > 10 and finished >= 2
+}
+
+test "a move outlasts a short stall, but after a long one the bird just keeps time" {
+  (lateness, is_dropped) = each((1199, false), (1200, true))
+  var bird = Bird(1)
+  drum(edit bird, 8)
+  dance = bird.dance else panic("it should be dancing")
+  bird.advance([], dance.beat_end + lateness, Memory(), :jam)
+  expect bird.dance?.move == if is_dropped { groove() } else { dance.move }
+}
+
 test "any drumming at all leaves the bird on its feet" (taps: List<(u8, u8)>) {
   var bird = Bird(1)
   for (gap, weight) in taps {
