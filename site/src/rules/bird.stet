@@ -56,13 +56,30 @@ pub fn Bird.advance(
 ) -> ignorable News? {
   claim (@dance is none) == (old @is_napping() or @ear.pulse() is none)
 
-  // So long as it has a pulse, only a page that's 1.2 seconds late for a beat makes it drop a move.
+  // So long as it has a pulse, only a stalled page makes it drop a move.
   claim if @dance is some(dance) and @ear.pulse() is some(pulse) {
-    if old @dance is some(earlier) and @ear.now < earlier.beat_end + 1200 {
+    if old @dance is some(earlier) and is_under_way(earlier, @ear.now) {
       if @ear.now < earlier.beat_end { dance == earlier } else { follows(earlier, dance, pulse) }
     } else {
       joins_in(dance, pulse, @ear.now)
     }
+  }
+
+  // Each move that it begins is counted once, and isn't one that it was bored of.
+  claim if newly_begun(old @dance, @dance) is some(dance) and dance.move != groove() {
+    not (old @boredom).is_bored_of(dance.move) and @boredom.has_noted(dance.move, old @boredom)
+  } else {
+    result == :rested or @boredom == old @boredom
+  }
+
+  // A request waits for the move to end, and is then granted unless there's a reason to refuse it.
+  claim if newly_begun(old @dance, @dance) is some(dance) and is_under_way(old @dance, @ear.now) {
+    @request is none
+      and if old @request is some(move) and memory.tricks.has(move) {
+        dance.move == move or not move.fits(dance.period) or (old @boredom).is_bored_of(move)
+      }
+  } else {
+    @request == old @request
   }
 
   @ear.listen(queued, now)
@@ -70,6 +87,15 @@ pub fn Bird.advance(
   @keep_dancing(memory, occasion)
   @aim_spotlight()
   none
+}
+
+// A page has stalled if it's 1.2 seconds late for the end of a beat.
+spec fn is_under_way(dance: Dance?, now: Int) -> Bool {
+  dance is some(current) and now < current.beat_end + 1200
+}
+
+spec fn newly_begun(before: Dance?, after: Dance?) -> Dance? {
+  if after != before and after?.beats_done() == 0 { after } else { none }
 }
 
 // One beat follows another with no gap. It's the same move's next, unless that move has no more.

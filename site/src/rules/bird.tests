@@ -1,3 +1,5 @@
+import ./samples { knowing, stomps, twirl_and_hop }
+
 // Drums this many beats, and lets the bird act at each.
 fn drum(edit bird: Bird, beats: Int, period: Int = 500, memory: Memory = Memory()) {
   for _ in 0..beats {
@@ -92,4 +94,30 @@ test "applause may come a little after the music stops, but not long after" {
   drum(edit bird, 10)
   bird.advance([], bird.ear.now + delay, Memory(), :jam)
   expect (bird.take_applause() is not none) == counts
+}
+
+test "a request made in silence is dropped if the music is too fast, or the move was forgotten" {
+  (period, is_kept, is_danced) = each((450, true, true), (449, true, false), (450, false, false))
+  var bird = Bird(1)
+  expect bird.ask_for(twirl_and_hop) is none
+  memory = if is_kept { knowing([twirl_and_hop]) } else { Memory() }
+  drum(edit bird, 8, period: period, memory: memory)
+  expect (bird.dance?.move == twirl_and_hop) == is_danced and bird.request is none
+}
+
+fn bored_of_stomps() -> Bird {
+  var bird = Bird(1)
+  drum(edit bird, 4)
+  for _ in 0..3 {
+    expect bird.ask_for(stomps) is none
+    drum(edit bird, 4, memory: knowing([stomps]))
+    expect bird.dance?.move == stomps
+  }
+
+  bird
+}
+
+test "the bird grants a request three times running, but not a fourth" {
+  var bird = bored_of_stomps()
+  expect bird.ask_for(stomps) == :bored and bird.request is none
 }

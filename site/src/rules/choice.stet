@@ -10,18 +10,30 @@ pub const repeats_that_bore = 3
 const recent_moves = 8
 
 // The moves that it has danced lately, oldest first.
-pub type Boredom { recent: List<Move> = [] }
+pub type Boredom { pub readonly recent: List<Move> = [] }
+  claim @recent.size <= recent_moves
 
 pub fn Boredom.new() -> Boredom { Boredom {} }
 
+// It remembers the last eight moves, of which this is the newest.
+pub spec fn Boredom.has_noted(self, move: Move, before: Boredom) -> Bool {
+  @recent == before.recent[max(0, before.recent.size - 7)..] + [move]
+}
+
 pub fn Boredom.note(edit self, move: Move) {
+  claim @has_noted(move, old self)
+
   @recent.push(move)
   if @recent.size > recent_moves { _ = @recent.remove(0) }
 }
 
 pub fn Boredom.repeats(self, move: Move) -> Size { @recent.count(other => other == move) }
 
-pub fn Boredom.is_bored_of(self, move: Move) -> Bool { @repeats(move) >= repeats_that_bore }
+pub fn Boredom.is_bored_of(self, move: Move) -> Bool {
+  claim result == (@recent.count(other => other == move) >= 3)
+
+  @repeats(move) >= repeats_that_bore
+}
 
 // A jam is for trying things out, and a show is for the repertoire.
 pub type Occasion = jam | show
