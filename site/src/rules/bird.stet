@@ -127,10 +127,16 @@ spec fn begins(dance: Dance, pulse: Pulse) -> Bool {
 
 // Asks for a move to be danced next. Returns the reason, if the bird already knows that it won't.
 pub fn Bird.ask_for(edit self, move: Move) -> Refusal? {
+  claim (result == :too_fast) == (@ear.pulse() is some(pulse) and not move.fits(pulse.period))
+  claim (result is none) == (result != :too_fast and not @boredom.is_bored_of(move))
+  claim @request == if result is none { some(move) } else { old @request }
+
   if @ear.pulse() is some(pulse) and refusal(move, @boredom, pulse.period) is some(reason) {
     return reason
   }
 
+  // It needs no music to know that it's bored.
+  if @boredom.is_bored_of(move) { return :bored }
   @request = move
   none
 }

@@ -121,3 +121,10 @@ test "the bird grants a request three times running, but not a fourth" {
   var bird = bored_of_stomps()
   expect bird.ask_for(stomps) == :bored and bird.request is none
 }
+
+test "a bored bird refuses in silence too, and doesn't ask for music first" {
+  var bird = bored_of_stomps()
+  bird.advance([], bird.ear.now + 3000, Memory(), :jam)
+  expect bird.ear.pulse() is none
+  expect bird.ask_for(stomps) == :bored and bird.request is none
+}
