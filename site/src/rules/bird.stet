@@ -38,8 +38,8 @@ pub type Bird {
   nap_started: Int? = none,
   rng: Rng,
 }
-  // It doesn't dance in its sleep.
-  claim @nap_started is none or @dance is none
+  // It neither dances nor takes applause in its sleep.
+  claim @nap_started is none or (@dance is none and @spotlight is none)
   // A request or applause can't interrupt a dance, and only `advance` tells the ear anything.
   claim every pub method except [advance, lie_down] { @dance == old @dance }
   claim every method except [advance] { @ear == old @ear }
@@ -81,6 +81,18 @@ pub fn Bird.advance(
   } else {
     @request == old @request
   }
+
+  claim is_aimed(@spotlight, old @spotlight, @dance, @ear.now)
+
+  // Only a whole nap rests the bird, and a sound that it hears in its sleep ends that nap.
+  claim if old @nap_started is some(started) {
+    result == outcome_of_nap(started, @ear)
+      and @nap_started == if result is none { some(started) } else { none }
+  } else {
+    result is none and not @is_napping()
+  }
+
+  claim if result == :rested { @boredom.recent.is_empty() and not @is_sleepy() }
 
   @ear.listen(queued, now)
   if @nap_started is some(started) { return @keep_napping(started) }
@@ -125,6 +137,29 @@ spec fn begins(dance: Dance, pulse: Pulse) -> Bool {
     and dance.move.fits(pulse.period)
 }
 
+// The spotlight is on a move once people have had time to react, and otherwise stays where it was
+// until it fades. A performance that has been applauded stays so, and can't earn applause again.
+spec fn is_aimed(spotlight: Spotlight?, before: Spotlight?, dance: Dance?, now: Int) -> Bool {
+  if dance is some(current) and current.move != groove() and now >= current.started + reaction_ms {
+    lit = spotlight else return false
+    was_applauded = before?.started == current.started and before?.is_applauded == true
+    return lit.move == current.move
+      and lit.started == current.started
+      and lit.fades == now + afterglow_ms
+      and lit.is_applauded == was_applauded
+  }
+
+  if before is some(lit) and now <= lit.fades { spotlight == before } else { spotlight is none }
+}
+
+spec fn outcome_of_nap(started: Int, ear: Ear) -> News? {
+  if any sound in ear.sounds { started + settling_ms < sound.at < started + nap_ms } {
+    return :woken
+  }
+
+  if ear.now >= started + nap_ms { :rested } else { none }
+}
+
 // Asks for a move to be danced next. Returns the reason, if the bird already knows that it won't.
 pub fn Bird.ask_for(edit self, move: Move) -> Refusal? {
   claim (result == :too_fast) == (@ear.pulse() is some(pulse) and not move.fits(pulse.period))
@@ -147,6 +182,9 @@ pub fn Bird.is_sleepy(self) -> Bool { @beats_since_rest >= beats_before_nap }
 
 // Returns false if the bird isn't sleepy.
 pub fn Bird.lie_down(edit self) -> Bool {
+  claim result == old @is_sleepy()
+  claim if result { @is_napping() } else { identical(self, old self) }
+
   if not @is_sleepy() { return false }
   @nap_started = @nap_started else @ear.now
   @dance = none

@@ -88,6 +88,14 @@ test "applause that comes just as a move begins is for the one before" {
   expect bird.take_applause() == first
 }
 
+test "a new move takes over the applause after 0.6 seconds, even if it's a repeat" {
+  (delay, counts) = each((599, false), (600, true))
+  var bird = bored_of_stomps()
+  expect bird.dance?.started == bird.ear.now and bird.take_applause() == stomps
+  bird.advance([], bird.ear.now + delay, Memory(), :jam)
+  expect (bird.take_applause() == stomps) == counts
+}
+
 test "applause may come a little after the music stops, but not long after" {
   (delay, counts) = each((5000, true), (5001, false))
   var bird = Bird(1)
@@ -127,4 +135,33 @@ test "a bored bird refuses in silence too, and doesn't ask for music first" {
   bird.advance([], bird.ear.now + 3000, Memory(), :jam)
   expect bird.ear.pulse() is none
   expect bird.ask_for(stomps) == :bored and bird.request is none
+}
+
+test "the bird will nap after dancing 16 beats, and not after 15" {
+  var bird = Bird(1)
+  drum(edit bird, 4 + 15)
+  expect not bird.lie_down() and bird.dance is not none
+  drum(edit bird, 1)
+  expect bird.lie_down() and bird.dance is none and bird.take_applause() is none
+}
+
+test "a nap takes six seconds, and a sound after the first one spoils it" {
+  (sound_after, ends_after, news) = each(
+    (1000, 6000, News.rested),
+    (1001, 1001, :woken),
+    (5999, 5999, :woken),
+    (6000, 6000, :rested),
+  )
+  var bird = Bird(1)
+  drum(edit bird, 20)
+  expect bird.lie_down()
+  start = bird.ear.now
+  for elapsed in 1..=ends_after {
+    at = start + elapsed
+    sounds: List<Sound> = if elapsed == sound_after { [Sound { at, weight: 10 }] } else { [] }
+    expect bird.advance(sounds, at, Memory(), :jam)
+      == if elapsed == ends_after { some(news) } else { none }
+  }
+
+  expect bird.is_sleepy() == (news == :woken)
 }
