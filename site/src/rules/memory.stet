@@ -9,7 +9,9 @@ pub const learned_in_a_nap = 2
 // A break of this long is a full rest, and whatever follows it is a new visit.
 pub const full_rest = 30m
 
-pub type Count = Int where 1 <= it <= 999_999
+const highest_count = 999_999
+
+pub type Count = Int where 1 <= it <= highest_count
 
 pub data Trick { cheers: Count = 1, is_learned: Bool = false }
 
@@ -18,6 +20,9 @@ pub type Memory {
   pub readonly visit: Count = 1,
   last_danced: Moment? = none,
 }
+  // These two also cover any method that's added later.
+  claim every pub method except [forget] { loses_nothing(old self, self) }
+  claim every pub method except [applaud] { adds_no_applause(old self, self) }
 
 pub Memory is Json
 
@@ -36,13 +41,30 @@ pub fn Memory.practicing(self) -> List<Move> {
 // Every trick is still there, with all its applause, and nothing has been unlearned.
 spec fn loses_nothing(before: Memory, after: Memory) -> Bool {
   every move, trick in before.tricks {
-    after.cheers_for(move) >= trick.cheers and (after.has_learned(move) or not trick.is_learned)
+    after.tricks.get(move) is some(kept)
+      and kept.cheers >= trick.cheers
+      and (kept.is_learned or not trick.is_learned)
+  }
+}
+
+// Every trick was there before, with just as much applause.
+spec fn adds_no_applause(before: Memory, after: Memory) -> Bool {
+  every move, trick in after.tricks { before.tricks.get(move)?.cheers == trick.cheers }
+}
+
+// These moves have just been learned, and no others have.
+spec fn teaches_only(moves: [Move], before: Memory, after: Memory) -> Bool {
+  every move: Move {
+    moves.has(move) == (after.has_learned(move) and not before.has_learned(move))
   }
 }
 
 pub fn Memory.applaud(edit self, move: Move) {
   claim @tricks.has(move)
-  claim loses_nothing(old self, self)
+  claim @cheers_for(move) == min(old @cheers_for(move) + 1, highest_count)
+  claim every other: Move {
+    other == move or @tricks.get(other) == (old @tricks).get(other)
+  }
 
   // Applause alone teaches nothing.
   claim every other: Move { @has_learned(other) == old @has_learned(other) }
@@ -56,9 +78,15 @@ pub fn Memory.applaud(edit self, move: Move) {
 
 // The most applauded of the tricks that are being practiced stick. Returns those.
 pub fn Memory.nap(edit self) -> List<Move> {
-  claim loses_nothing(old self, self)
   claim result.size == min(learned_in_a_nap, (old @practicing()).size)
   claim every move in result { @has_learned(move) }
+  claim teaches_only(result, old self, self)
+  claim every later in 0..result.size { not result[..later].has(result[later]) }
+
+  // No move is passed over for one that has had less applause.
+  claim every move in result {
+    every _, trick in @tricks { trick.is_learned or trick.cheers <= @cheers_for(move) }
+  }
 
   var favorites = @practicing().sorted_by(move => -@cheers_for(move))
   favorites.truncate(learned_in_a_nap)
@@ -74,11 +102,17 @@ pub fn Memory.is_rested(self, now: Moment) -> Bool {
 
 // After a full rest, every trick sticks and a new visit begins. Returns the ones that stuck.
 pub fn Memory.come_back(edit self, now: Moment) -> List<Move> {
-  claim loses_nothing(old self, self)
   claim if old @is_rested(now) {
     every move, _ in old @tricks { @has_learned(move) }
   } else {
     identical(self, old self)
+  }
+
+  claim teaches_only(result, old self, self)
+
+  // One rest starts one visit.
+  claim if old @is_rested(now) {
+    @visit == min(old @visit + 1, highest_count) and @last_danced is none
   }
 
   if not @is_rested(now) { return [] }
