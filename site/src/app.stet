@@ -3,7 +3,11 @@ import widgets/dialog
 import widgets/toasts
 import widgets/tooltips
 import ./keys
+import ./music/air { Air }
 import ./music/speaker { Speaker, WebAudio }
+import ./perch
+import ./rules/bird { Bird }
+import ./rules/memory { Memory }
 import ./saved
 import ./views/hearing { Hearing }
 import ./views/help { Help }
@@ -16,6 +20,14 @@ import ./views/tricks { Tricks }
 with Speaker = WebAudio {}
 
 claim before saved.forget(_) { dialog.confirm returned true }
+claim before Memory.forget { dialog.confirm returned true }
+
+// The bird gets only the notes that the speaker got, and its clock never runs ahead of the page's.
+claim before Air.carry(_, note) { WebAudio.play(note: note) called }
+
+claim before Bird.advance(_, _, now) {
+  any Window.next_frame returned frame { now == perch.milliseconds(frame) }
+}
 
 view Page() {
   <div id="room" class="page dark" tabindex="-1" on.keydown={keys.press(event)}>

@@ -45,6 +45,15 @@ test "a pad can be played by mouse, finger or Enter" {
   expect guess(tab) == "80" and Speaker.play.calls.size == 5
 }
 
+test "a tap has the time at which it was made, and not that of a frame" {
+  tab = arrive()
+  wait(1030ms)
+  tab.press("f")
+  wait(225ms)
+  tab.click("Boom")
+  expect Speaker.play.calls.map(call => call.args.note.at) == [1030, 1255]
+}
+
 test "a key that's held down is one tap" {
   tab = arrive()
   tab.key_down("j")

@@ -17,6 +17,25 @@ test "the bird follows the tempo slider by ear, and so lags behind it" {
   expect guess(tab) == "160"
 }
 
+test "the bird hears each note of a tune as it's played, and not a frame sooner or later" {
+  tab = arrive()
+  tab.set_frame_rate(50)
+  tab.click("Billabong Boogie")
+  var frames_with_a_future = 0
+
+  // The page's clock starts from 0 as the tab opens.
+  wait(100ms)
+  for now in 120..=2000 by 20 {
+    wait(20ms)
+    times = Set.of(Speaker.play.calls.map(call => call.args.note.at))
+    played = times.count(at => at <= now)
+    expect tab.count(css(".heard")) == played
+    if times.size > played { frames_with_a_future += 1 }
+  }
+
+  expect tab.count(css(".heard")) == 7 and frames_with_a_future > 80
+}
+
 test "one tune replaces another, and a second press stops it" {
   tab = arrive()
   tab.click("Galah Galop")

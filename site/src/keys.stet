@@ -5,7 +5,8 @@ import ./perch
 
 type Deed = strike(Drum) | applaud
 
-const commands = all_commands()
+// The page's proofs read this file, and can't show that a constant's shortcuts are well formed.
+live commands = all_commands()
 
 var listener = shortcuts.Listener()
 
@@ -21,7 +22,7 @@ fn all_commands() -> List<Command<Deed>> {
 }
 
 pub fn press(event: KeyEvent) {
-  deed = @listener.press(event, commands) else return
+  deed = @listener.press(event, @commands) else return
 
   // A key that's held down repeats at the keyboard's tempo, and not the drummer's.
   if event.repeat { return }

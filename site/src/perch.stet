@@ -1,10 +1,10 @@
 // The bird, the sounds on their way to it, and the frame loop that brings the two together.
 import ./jukebox
+import ./music/air { Air }
 import ./music/speaker { Speaker }
 import ./music/synth { Note }
 import ./picture/pose { Pose }
 import ./rest
-import ./rules/beat_finder { Sound }
 import ./rules/bird { Bird }
 import ./rules/choice { Occasion }
 import ./rules/moves { Move }
@@ -26,13 +26,13 @@ pub live now = @bird.ear.now
 live is_dancing = @bird.dance is not none
 
 // Sounds that the speaker has been given, and that the bird hasn't heard yet.
-var queued: List<Sound> = []
+var air = Air()
 
 pub fn milliseconds(time: F64) -> Int { time.round().to_int_clamped() }
 
 pub fn play(note: Note) {
   Speaker.play(note)
-  @queued.push(Sound { at: note.at, weight: note.voice.weight })
+  @air.carry(note)
 }
 
 // The bird knows clapping from music, so this doesn't go to its ear.
@@ -90,13 +90,12 @@ task animate {
 fn advance(time: Int) {
   elapsed = max(0, time - @now)
   occasion: Occasion = if jukebox.playing is none { :jam } else { :show }
-  match @bird.advance(@queued, time, saved.memory, occasion) {
+  match @air.reach(edit @bird, time, saved.memory, occasion) {
     some(:rested) => rest.finish_nap()
     some(:woken) => speech.blurt(:woken)
     none => {}
   }
 
-  @queued.retain(sound => sound.at > time)
   note_beat()
   @shown_pose += (target_pose() - @shown_pose) * (1.0 - (-F64(elapsed) / F64(easing_ms)).exp())
 }

@@ -1,0 +1,36 @@
+// The sounds on their way from the speaker to the bird.
+import ../rules/beat_finder { Sound }
+import ../rules/bird { Bird, News }
+import ../rules/choice { Occasion }
+import ../rules/memory { Memory }
+import ./synth { Note }
+
+// The queue is private, so that no other file can shift a sound in time, or show it to the bird.
+pub type Air { queued: List<Sound> = [] }
+
+pub fn Air.new() -> Air { Air {} }
+
+pub fn Air.carry(edit self, note: Note) {
+  claim @queued == old @queued + [Sound { at: note.at, weight: note.voice.weight }]
+
+  @queued.push(Sound { at: note.at, weight: note.voice.weight })
+}
+
+// Moves the bird on to `now`, with the sounds that have been played by then.
+pub fn Air.reach(
+  edit self,
+  edit bird: Bird,
+  now: Int,
+  memory: Memory,
+  occasion: Occasion,
+) -> News? {
+  claim before Bird.advance(_, offered, time) { offered == old @queued and time == now }
+
+  // No sound is heard twice, and none is dropped before it's played.
+  claim Bird.advance.calls.size == 1
+  claim @queued == (old @queued).filter(sound => sound.at > now)
+
+  news = bird.advance(@queued, now, memory, occasion)
+  @queued.retain(sound => sound.at > now)
+  news
+}
