@@ -54,6 +54,7 @@ pub fn Bird.advance(
   memory: Memory,
   occasion: Occasion,
 ) -> ignorable News? {
+  claim before Ear.listen(_, offered, time) { offered == queued and time == now }
   claim (@dance is none) == (old @is_napping() or @ear.pulse() is none)
 
   // So long as it has a pulse, only a stalled page makes it drop a move.

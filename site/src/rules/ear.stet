@@ -40,7 +40,21 @@ pub fn Ear.is_puzzled(self) -> Bool { (@belief?.doubts else 0) > 0 }
 // Moves on to `now`. A tune's notes have to be queued early, so `queued` may have sounds that
 // haven't been played yet. Those are ignored, and the caller offers them again later.
 pub fn Ear.listen(edit self, queued: [Sound], now: Int) {
+  claim @now == max(old @now, now)
+
+  // It makes up no sound, and shifts none in time.
+  claim every heard in @sounds {
+    has_time(old @sounds, heard.at) or has_time(queued, heard.at)
+  }
+
+  // Until a sound is played, the bird keeps its idea of the pulse or loses it.
+  claim if every sound in queued { sound.at > now } { @belief is none or @belief == old @belief }
+
   @take_in(queued.filter(sound => sound.at <= now), now)
+}
+
+spec fn has_time(sounds: [Sound], at: Int) -> Bool {
+  any sound in sounds { sound.at == at }
 }
 
 fn Ear.take_in(edit self, played: [Sound], now: Int) {
@@ -80,6 +94,13 @@ fn Ear.hear(edit self, sound: Sound) {
 
 // Weighs the pulse that the bird believes in against the best one that it could find afresh.
 fn reconsider(belief: Belief?, sounds: [Sound]) -> Belief? {
+  // A surprise takes time to follow. Until the fourth doubt in a row, the pulse is only nudged.
+  claim if belief is some(held) and held.doubts < 3 {
+    result is some(kept)
+      and kept.doubts <= max(0, held.doubts + 1)
+      and if adjust(held.pulse, sounds) returns nudged { kept.pulse == nudged }
+  }
+
   rival = fresh_belief(sounds)
   held = belief else return rival
   pulse = adjust(held.pulse, sounds)

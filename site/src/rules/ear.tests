@@ -63,6 +63,14 @@ test "a sudden change of tempo takes time to follow" {
   expect ((ear.pulse()?.period else 0) - after).abs() < 8
 }
 
+test "wild drumming takes four sounds to make the bird give up its pulse" (gaps: List<u8>) {
+  var ear = after_drumming([500], 8)
+  for gap in gaps[..min(3, gaps.size)] {
+    drum(edit ear, [10 * Int(gap)])
+    expect ear.pulse() is not none
+  }
+}
+
 test "one stray tap doesn't shake the pulse" {
   var ear = after_drumming([500], 8)
   drum(edit ear, [130, 370, 500])
