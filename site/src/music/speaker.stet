@@ -1,5 +1,6 @@
 // Plays notes through the browser's Web Audio.
 import browser
+import ./audio_clock { AudioClock, Reading }
 import ./synth { Note, Voice, sample_rate, samples }
 
 pub port Speaker {
@@ -18,8 +19,7 @@ data Rig { context: AudioContext, volume: GainNode, buffers: List<AudioBuffer> }
 // A browser allows sound only after a click or a key press, so this is made for the first note.
 var rig: Rig? = none
 
-// The audio clock minus the page's, in seconds.
-var clock_offset = 0.0
+var clock = AudioClock()
 
 fn set_up() -> Rig {
   context = AudioContext()
@@ -47,18 +47,15 @@ fn start(note: Note) {
     playback_rate: note.playback_rate(),
   )
   source.connect(volume)
-  source.start(max(context.current_time, audio_time(note.at, context)))
+  source.start(@clock.start_of(note.at, read_clocks(context)))
 }
 
-// The audio clock ticks coarsely, and following every tick would make a tune stumble. So the offset
-// is only corrected once it's well out.
-fn audio_time(at: Int, context: AudioContext) -> F64 {
-  offset = context.current_time - window.performance.now() / 1000.0
-  if (offset - @clock_offset).abs() > 0.03 { @clock_offset = offset }
-
-  // Notes set off early by the time that they'll take to reach the listener.
-  latency = if context.supports("outputLatency") { context.output_latency } else { 0.0 }
-  F64(at) / 1000.0 + @clock_offset - latency
+fn read_clocks(context: AudioContext) -> Reading {
+  Reading {
+    page: window.performance.now() / 1000.0,
+    audio: context.current_time,
+    latency: if context.supports("outputLatency") { context.output_latency } else { 0.0 },
+  }
 }
 
 // A phone suspends its audio for a call, or when its screen locks.
