@@ -62,7 +62,7 @@ pub fn nap() {
 // A rest may end at any moment, since the page can be left open, or the computer put to sleep.
 task notice_full_rest {
   loop {
-    if Window.is_visible() { wake_if_rested() }
+    if Window.is_visible() { rest.welcome_back() }
     await sleep(2s)
   }
 }
@@ -70,7 +70,7 @@ task notice_full_rest {
 task record_dancing {
   loop {
     await until @is_dancing
-    wake_if_rested()
+    rest.welcome_back()
     saved.note_dancing(Clock.now())
     await sleep(10s)
 
@@ -79,8 +79,11 @@ task record_dancing {
   }
 }
 
-fn wake_if_rested() {
-  if rest.welcome_back() { @bird.refresh() }
+// Another tab may be the one that notices a rest, so this goes by the count of visits.
+task refresh_for_each_visit {
+  restart on saved.memory.visit
+
+  @bird.refresh()
 }
 
 task animate {

@@ -14,12 +14,11 @@ pub fn finish_nap() {
   announce(learned)
 }
 
-// Starts a new visit if the bird has had a full rest, and returns whether it did.
-pub fn welcome_back() -> Bool {
-  if not saved.memory.is_rested(Clock.now()) { return false }
+// Starts a new visit if the bird has had a full rest.
+pub fn welcome_back() {
+  if not saved.memory.is_rested(Clock.now()) { return }
   toasts.show("Welcome back! {saved.name} has had a good long rest.")
   announce(saved.come_back(Clock.now()))
-  true
 }
 
 fn announce(learned: [Move]) {

@@ -65,3 +65,38 @@ test "time away makes a move stick, and a reload doesn't" {
   expect later.count(css("#repertoire li")) == 3
   expect later.has_text(css(".toast"), "wings can dance too")
 }
+
+test "a full rest is counted from the end of the dancing, and not from its start" {
+  (away, visit) = each((29m + 45s, "Visit 1"), (30m, "Visit 2"))
+  tab = arrive()
+  tab.set_frame_rate(4)
+  drum(tab, 45, gap: 1s)
+  tab.close()
+  wait(away)
+  expect arrive().is_visible(visit)
+}
+
+test "a full rest that two tabs notice at once is one new visit" {
+  (first, second) = (arrive(), arrive())
+  name = applaud_a_move(first)
+  for tab in [first, second] { tab.hide() }
+  wait(31m)
+  for tab in [first, second] { tab.show() }
+  wait(3s)
+  for tab in [first, second] {
+    expect tab.is_visible("Visit 2") and tab.texts(css("#repertoire h3")) == [name]
+  }
+}
+
+test "a full rest refreshes a tired bird, whichever tab notices it" {
+  is_noticed_elsewhere = each(false, true)
+  tab = arrive()
+  drum(tab, 24)
+  expect tab.is_visible("ready for one")
+  tab.hide()
+  wait(31m)
+  if is_noticed_elsewhere { expect arrive().is_visible("Visit 2") }
+  tab.show()
+  wait(3s)
+  expect tab.is_visible("not sleepy yet")
+}
