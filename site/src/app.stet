@@ -22,6 +22,11 @@ with Speaker = WebAudio {}
 claim before saved.forget(_) { dialog.confirm returned true }
 claim before Memory.forget { dialog.confirm returned true }
 
+// Applause is saved only for the move that earned it.
+claim before Memory.applaud(_, move) {
+  any Bird.take_applause returned earned { earned == move }
+}
+
 // The bird gets only the notes that the speaker got, and its clock never runs ahead of the page's.
 claim before Air.carry(_, note) { WebAudio.play(note: note) called }
 

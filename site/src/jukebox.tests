@@ -18,9 +18,11 @@ test "the bird follows the tempo slider by ear, and so lags behind it" {
 }
 
 test "the bird hears each note of a tune as it's played, and not a frame sooner or later" {
+  // On some of the galop's half beats, a hi-hat is the only sound.
+  (tune, half_beats) = each(("Billabong Boogie", 7), ("Galah Galop", 11))
   tab = arrive()
   tab.set_frame_rate(50)
-  tab.click("Billabong Boogie")
+  tab.click(tune)
   var frames_with_a_future = 0
 
   // The page's clock starts from 0 as the tab opens.
@@ -33,7 +35,7 @@ test "the bird hears each note of a tune as it's played, and not a frame sooner 
     if times.size > played { frames_with_a_future += 1 }
   }
 
-  expect tab.count(css(".heard")) == 7 and frames_with_a_future > 80
+  expect tab.count(css(".heard")) == half_beats and frames_with_a_future > 80
 }
 
 test "one tune replaces another, and a second press stops it" {

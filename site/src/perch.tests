@@ -1,5 +1,6 @@
 import test_tabs { css, wait }
-import ./visitor { Silence, arrive, drum }
+import ./rules/samples { fanned_bows, stomps, twirl_and_hop }
+import ./visitor { Silence, arrive, arrive_knowing, drum }
 
 with test_tabs, Speaker = Silence {}
 
@@ -50,4 +51,27 @@ test "the caption and the billing both change once a move has been applauded" {
   tab.press("space")
   expect tab.is_visible("Biscuit will remember that you liked the {name}.")
   expect tab.texts(css(".billing small")) == ["Practicing"]
+}
+
+test "late applause keeps the move that has just ended" {
+  tab = arrive()
+  drum(tab, 9)
+  name = tab.texts(css(".billing strong"))[0]
+  while not tab.is_visible("Keeping time") { drum(tab, 1) }
+  tab.press("space")
+  expect tab.texts(css("#practicing h3")) == [name]
+}
+
+test "to drums, even a bird with a repertoire spends more time on experiments" {
+  set_time_limit(2m)
+  tab = arrive_knowing([stomps, fanned_bows, twirl_and_hop])
+  tab.set_frame_rate(4)
+  var labels = List<Text>()
+  for _ in 0..120 {
+    drum(tab, 1)
+    labels.append(tab.texts(css(".billing small")))
+  }
+
+  expect labels.count(label => label == "Trying something new")
+    > labels.count(label => label == "From the repertoire")
 }

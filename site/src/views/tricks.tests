@@ -32,6 +32,23 @@ test "a move is forgotten only if the person is sure" {
   expect tab.texts(css(".trick h3")) == ["Sunday Royal Bow"]
 }
 
+test "no other control loses a move or its applause" {
+  tab = arrive_knowing([stomps, stomps, fanned_bows])
+  tab.type("Your bird's name", "Sir Fred")
+  for control in ["Applaud", "Boom", "Ask for Outback Stomp", "Sly DJ", "Galah Galop"] {
+    tab.click(control)
+  }
+
+  tab.type("Tempo", "190")
+  wait(8s)
+  tab.click("Nap")
+  wait(7s)
+  expect tab.has_text(css(".toast"), "Sir Fred woke up fresh")
+  tab.click("How it works")
+  tab.reload()
+  expect tab.texts(css("#repertoire .facts")) == ["4 beats · ♥ 1", "4 beats · ♥ 2"]
+}
+
 test "two tabs teach the same bird" {
   set_time_limit(2m)
   (first, second) = (arrive(), arrive())
