@@ -43,6 +43,9 @@ pub type Bird {
   // A request or applause can't interrupt a dance, and only `advance` tells the ear anything.
   claim every pub method except [advance, lie_down] { @dance == old @dance }
   claim every method except [advance] { @ear == old @ear }
+  // Nor can either of them cure boredom, or a request move the spotlight.
+  claim every pub method except [advance, refresh] { @boredom == old @boredom }
+  claim every pub method except [advance, lie_down, take_applause] { @spotlight == old @spotlight }
 
 pub fn Bird.new(seed: Int) -> Bird { Bird { rng: random.new(seed) } }
 
@@ -185,6 +188,7 @@ pub fn Bird.is_sleepy(self) -> Bool { @beats_since_rest >= beats_before_nap }
 pub fn Bird.lie_down(edit self) -> Bool {
   claim result == old @is_sleepy()
   claim if result { @is_napping() } else { identical(self, old self) }
+  claim if result and not old @is_napping() { @nap_started == @ear.now }
 
   if not @is_sleepy() { return false }
   @nap_started = @nap_started else @ear.now
@@ -213,6 +217,7 @@ pub fn Bird.take_applause(edit self) -> Move? {
   claim result
     == if old @spotlight is some(lit) and not lit.is_applauded { some(lit.move) } else { none }
   claim @spotlight?.is_applauded != false
+  claim @spotlight?.started == (old @spotlight)?.started
 
   spotlight = try @spotlight
   @spotlight = Spotlight { ..spotlight, is_applauded: true }
