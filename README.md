@@ -10,7 +10,7 @@ Tap rhythms for a cockatoo that finds the beat, invents moves, and develops a st
 
 - **Drum** on any letter keys, or on the pads. Four even taps are enough, from 50 to 200 beats a minute. The strip under the stage shows what the bird heard, and where it expects the next beats.
 - **Applaud** with Space, to keep a move. Since Space is taken, Enter presses the button that has the focus. Applause counts once for each performance. It goes to the previous move for the first 0.6 seconds of a new one, and may come up to 5 seconds late.
-- **Let it nap,** once it has danced 16 beats, and the two most applauded new moves stick. A drum spoils the nap. Half an hour without dancing makes them all stick, and starts a new visit. With three moves learned, it finds its wings.
+- **Let it nap,** once it has danced 16 beats, and the two most applauded new moves stick. A drum spoils the nap, after the first of its six seconds. Half an hour without dancing, timed to within 10 seconds, makes them all stick, and starts a new visit. With three moves learned, it finds its wings.
 - **Play a tune,** and it performs mostly from its repertoire. Move the tempo yourself, or leave that to the Sly DJ. A tune waits while its tab is hidden.
 - **Ask for a move** from its card. The bird refuses if the music is too fast for it, or if it's bored, because that has been three of its last eight moves.
 
@@ -18,24 +18,29 @@ The bird's name, moves and visits are saved in the browser. Its boredom and tire
 
 ## The rules that it keeps
 
-The proofs are about calls that return, and don't rule out a panic.
+The proofs are about calls that return, and don't rule out a panic. Those about the whole page also assume that it runs as Stet's experimental model says.
 
 **It predicts beats only from sounds already played.** A tune's notes are queued a quarter of a second early, so there's a future to peek at.
-- Proved: nothing that's queued for later makes any difference to the bird, and silence can take its idea of the pulse away but never alter it.
-- Only tested: that it finds the right pulse, that a surprise takes time to follow, and that the page gives each sound the right time.
+- Proved of the whole page: each sound is queued for the bird with the time that the speaker was given, and the bird is only moved on to the time of a frame that has come.
+- Proved: nothing that's queued for later makes any difference to the bird, and a sound leaves the queue just as it's played. The ear makes up no sound, and shifts none in time. Silence can take its idea of the pulse away but never alter it, and until its fourth doubt in a row, a sound only adjusts that idea.
+- Only tested: that it finds the right pulse, how far an adjustment goes, how soon it follows a change, and when it lets a pulse go. So are the queuing of every note, the times of taps and frames, and the sum that says when the speaker starts a note. Nothing checks when the browser really makes the sound.
 
-**It chooses moves that its body can finish at the estimated tempo.**
-- Proved: it starts only moves that fit its estimate at that moment. However the tempo then changes, it never plans a beat too short for the swings that it's making. Of the paces that are possible for a gesture, it picks the one nearest to that part's own speed.
-- Each idea for a move is checked as it's chosen, and the bird just keeps time if one fails.
-- Only tested: that its ideas pass that check, that the drawing follows the plan, and the top tempo on each card.
+**It chooses moves that its body can finish at the estimated tempo.** The time that each gesture needs is given by the table in body.stet.
+- Proved: it starts only moves that fit its estimate at that moment. However the tempo then changes, the pace that's handed to the drawing leaves each swing its time, and fills the step with whole swings. That's the pace with the least strain, at the tempo for which the move was chosen.
+- Checked as it runs: each idea for a move is checked as it's chosen, and the bird just keeps time if one fails.
+- Only tested: that its ideas pass that check, that the least strain is the nearest to a part's own speed, that the drawing follows the pace, and the top tempo on each card.
 
 **Every learned move lasts a whole number of beats.**
-- Proved: a move has from 1 to 12 whole beats, and a dance goes through them one at a time, with no gap, and runs out just after the last. Losing the pulse, a nap or a stalled page can cut a dance short.
-- Only tested: that a saved move with a fraction of a beat is refused.
+- Proved: a move has from 1 to 12 whole beats. The bird goes through them one at a time, with no gap, and begins the next move just after the last. Only losing the pulse, a nap, or a page that's 1.2 seconds late for a beat can cut a move short.
+- Proved: each beat ends on the predicted one that's nearest to a period after its start, or if the body can't make that, as soon afterward as it can. So while the predicted pulse stays the same, a bird that's on the beat stays exactly on it. If the tempo rises in mid-move, the move still has a whole number of the bird's beats, but they may fall behind the music's.
+- Checked as it runs, and tested: a saved move with a fraction of a beat is refused.
 
 **Applause preserves, repetition bores, and rest makes things stick.**
-- Proved: an applauded move is kept, but isn't learned by applause alone. Neither applause nor rest loses a move or its applause. A full rest teaches every kept move. Forgetting a move leaves the others alone, and the page asks first. The bird never picks a move that it's bored of, though it can always just keep time.
-- Only tested: which move gets the applause, which two a nap picks, the counting of repeats, the pull of applause on new inventions, and saving.
+- Proved: applause goes to the latest move that there's been time to react to, and counts once for a performance. The page saves it for no other move. It adds one to that move's count, up to 999,999, changes no other move, and teaches nothing.
+- Proved: the bird never begins a move that has been three of its last eight since it rested, though it can always just keep time. When a move ends, it grants a waiting request, unless that's too fast, boring or forgotten.
+- Proved: a nap rests the bird only if it runs its course. It teaches the two most applauded of the moves being practiced, or all if there are fewer, and a full rest teaches every kept move. Each reports just the moves that it taught, and adds no applause.
+- Proved: of the changes that the memory allows, only forgetting loses a move or its applause. That leaves the other moves alone, and the page asks first.
+- Only tested: the times and the 16 beats that "How to play" gives, that a drum spoils a nap, which move wins a tie, the pull of applause on new inventions, and that a tune gets more of the repertoire than drums do. So are noticing a rest, saving, and that the page never replaces the whole memory.
 
 What the page shows is only tested. The sounds are tested for level and pitch, but nobody has judged them by ear.
 
@@ -46,9 +51,9 @@ It's all in site/src.
 | | |
 |-|-|
 | rules/ | The bird's ear, body, memory and choices, with the claims. It has no vars or views. Start at bird.stet. |
-| music/ | The synthesizer, the scores, the band and the speaker |
+| music/ | The synthesizer, the scores, the band, the speaker, and the air that carries each note to the bird |
 | picture/ | Poses, the cockatoo and the scenery |
 | views/ | The panels and controls |
-| The top | The page's state. perch.stet has the frame loop. |
+| The top | The page's state. perch.stet has the frame loop, and app.stet the claims about the whole page. |
 
 It uses Stet's look, icons, dialog, toasts, tooltips and shortcuts. It leaves out data_table and sortable, since the moves are picture cards with no columns to compare or order to set, and tabs, since it helps to see both lists as a move passes from one to the other. It also leaves out the shortcuts' help sheet, which would list 26 drum keys.
