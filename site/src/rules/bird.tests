@@ -165,3 +165,12 @@ test "a nap takes six seconds, and a sound after the first one spoils it" {
 
   expect bird.is_sleepy() == (news == :woken)
 }
+
+test "a drum spoils a nap even if the next frame is long in coming" {
+  var bird = Bird(1)
+  drum(edit bird, 20)
+  expect bird.lie_down()
+  start = bird.ear.now
+  tap = Sound { at: start + 2000, weight: 10 }
+  expect bird.advance([tap], start + 10_000, Memory(), :jam) == :woken
+}
