@@ -88,9 +88,9 @@ pub fn Bird.advance(
 
   claim is_aimed(@spotlight, old @spotlight, @dance, @ear.now)
 
-  // Only a whole nap rests the bird, and a sound that it hears in its sleep ends that nap.
+  // Only a whole nap rests the bird, and a sound that's played in its sleep ends that nap.
   claim if old @nap_started is some(started) {
-    result == outcome_of_nap(started, @ear)
+    result == outcome_of_nap(started, queued.filter(sound => sound.at <= now), @ear.now)
       and @nap_started == if result is none { some(started) } else { none }
   } else {
     result is none and not @is_napping()
@@ -156,12 +156,10 @@ spec fn is_aimed(spotlight: Spotlight?, before: Spotlight?, dance: Dance?, now: 
   if before is some(lit) and now <= lit.fades { spotlight == before } else { spotlight is none }
 }
 
-spec fn outcome_of_nap(started: Int, ear: Ear) -> News? {
-  if any sound in ear.sounds { started + settling_ms < sound.at < started + nap_ms } {
-    return :woken
-  }
+spec fn outcome_of_nap(started: Int, played: [Sound], now: Int) -> News? {
+  if any sound in played { started + settling_ms < sound.at < started + nap_ms } { return :woken }
 
-  if ear.now >= started + nap_ms { :rested } else { none }
+  if now >= started + nap_ms { :rested } else { none }
 }
 
 // Asks for a move to be danced next. Returns the reason, if the bird already knows that it won't.
