@@ -99,7 +99,10 @@ pub fn Bird.advance(
   claim if result == :rested { @boredom.recent.is_empty() and not @is_sleepy() }
 
   @ear.listen(queued, now)
-  if @nap_started is some(started) { return @keep_napping(started) }
+  if @nap_started is some(started) {
+    return @keep_napping(started, queued.filter(sound => sound.at <= now))
+  }
+
   @keep_dancing(memory, occasion)
   @aim_spotlight()
   none
@@ -195,8 +198,9 @@ pub fn Bird.lie_down(edit self) -> Bool {
   true
 }
 
-fn Bird.keep_napping(edit self, started: Int) -> News? {
-  is_disturbed = @ear.sounds.any(sound => settling_ms < sound.at - started < nap_ms)
+// After a stall, the ear may already have forgotten some of the sounds that were just `played`.
+fn Bird.keep_napping(edit self, started: Int, played: [Sound]) -> News? {
+  is_disturbed = played.any(sound => settling_ms < sound.at - started < nap_ms)
   if not is_disturbed and @ear.now < started + nap_ms { return none }
   @nap_started = none
   if is_disturbed { return :woken }
