@@ -95,3 +95,9 @@ test "a sound that's queued isn't heard until it's played" {
   ear.listen([500, 1000, 1500, 2000].map(at => Sound { at, weight: 10 }), 1999)
   expect ear.sounds.size == 3 and ear.pulse() is none
 }
+
+test "slow taps that miss the pulse make the bird give it up" {
+  var ear = after_drumming([500], 10)
+  drum(edit ear, List.filled(10, 1850))
+  expect ear.pulse() is none
+}
