@@ -1,4 +1,5 @@
 import random
+import ./pulse { Period }
 
 // Plays one drum after each gap.
 fn drum(edit ear: Ear, gaps: [Int]) {
@@ -100,4 +101,23 @@ test "slow taps that miss the pulse make the bird give it up" {
   var ear = after_drumming([500], 10)
   drum(edit ear, List.filled(10, 1850))
   expect ear.pulse() is none
+}
+
+type Gap = Int where 200 <= it <= 3000
+
+test "whatever steady tapping comes next, the bird ends up in time with it or stops" (
+  first: Period,
+  gap: Gap,
+) {
+  var ear = after_drumming([first], 10)
+  drum(edit ear, List.filled(30, gap))
+  for _ in 0..4 {
+    // The next tap should be on a beat, or halfway between two.
+    if ear.pulse() is some(pulse) {
+      late = (ear.now + gap - pulse.anchor).floor_mod(pulse.period)
+      expect [0, pulse.period / 2, pulse.period].any(place => (late - place).abs() <= 50)
+    }
+
+    drum(edit ear, [gap])
+  }
 }
