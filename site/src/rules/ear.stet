@@ -2,7 +2,7 @@
 import ./beat_finder { Sound, adjust, agreement, best_pulse }
 import ./pulse { Pulse }
 
-// The bird won't guess at a pulse from fewer sounds than this.
+// The bird won't guess at a pulse from fewer sounds than this, and doubts one that it already has.
 pub const sounds_needed = 4
 
 // After this much silence it lets go of the pulse.
@@ -89,7 +89,7 @@ fn Ear.hear(edit self, sound: Sound) {
 
   @sounds.retain(earlier => sound.at - earlier.at <= span_ms)
   @sounds.push(sound)
-  if @sounds.size >= sounds_needed { @belief = reconsider(@belief, @sounds) }
+  @belief = reconsider(@belief, @sounds)
 }
 
 // Weighs the pulse that the bird believes in against the best one that it could find afresh.
@@ -106,12 +106,13 @@ fn reconsider(belief: Belief?, sounds: [Sound]) -> Belief? {
   pulse = adjust(held.pulse, sounds)
   certainty = agreement(pulse, sounds)
   is_outdone = (rival?.certainty else least_agreement - 10) > certainty * 112 / 100
-  if not is_outdone { return Belief { pulse, certainty } }
+  if sounds.size >= sounds_needed and not is_outdone { return Belief { pulse, certainty } }
   if held.doubts + 1 >= stubbornness { return rival }
   Belief { pulse, certainty, doubts: held.doubts + 1 }
 }
 
 fn fresh_belief(sounds: [Sound]) -> Belief? {
+  if sounds.size < sounds_needed { return none }
   pulse = try best_pulse(sounds)
   certainty = agreement(pulse, sounds)
   if certainty >= least_agreement { Belief { pulse, certainty } } else { none }
