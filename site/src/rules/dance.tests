@@ -76,3 +76,12 @@ test "through any changes of tempo, a part makes whole swings, evenly and never 
     expect swings == swings.round()
   }
 }
+
+test "a move that follows a rise in tempo still lasts a whole number of beats" {
+  twirls = Move { steps: [Step { lead: :twirl, beats: 2 }] }
+  faster = Pulse { period: 400, anchor: 500 }
+  start = beat_ends(twirls, faster).last() else panic("a move has beats")
+  var dance = Dance(stomps, faster, start)
+  while dance.after_beat(faster) is some(next) { dance = next }
+  expect dance.beat_end - dance.started == 4 * faster.period
+}
