@@ -69,6 +69,11 @@ pub fn Bird.advance(
     }
   }
 
+  // However the tempo has changed, a move is planned to end on a beat, where the next will begin.
+  claim if @dance is some(dance) and @dance != old @dance and @ear.pulse() is some(pulse) {
+    dance.beats_done() + 1 < dance.move.beats() or pulse.has_beat_at(dance.beat_end)
+  }
+
   // Each move that it begins is counted once, and isn't one that it was bored of.
   claim if newly_begun(old @dance, @dance) is some(dance) and dance.move != groove() {
     not (old @boredom).is_bored_of(dance.move) and @boredom.has_noted(dance.move, old @boredom)

@@ -112,6 +112,13 @@ pub proof fn stays_on_the_beat(dance: Dance, pulse: Pulse) {
   claim dance.beat_end == dance.beat_start + pulse.period and pulse.has_beat_at(dance.beat_end)
 }
 
+// Whatever tempo it was chosen for, a move that began on a beat lasts a whole number of them.
+pub proof fn lasts_whole_beats(dance: Dance, pulse: Pulse) {
+  require dance.keeps_time_with(pulse) and pulse.has_beat_at(dance.started)
+  require dance.beats_done() + 1 == dance.move.beats()
+  claim (dance.beat_end - dance.started).floor_mod(pulse.period) == 0
+}
+
 // How many beats of the step have gone by, with the fraction.
 pub fn Dance.beats_into_step(self, now: Int) -> F64 {
   F64(@beat_in_step) + (F64(now - @beat_start) / F64(@beat_end - @beat_start)).clamp(0.0, 1.0)
