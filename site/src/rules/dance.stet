@@ -27,16 +27,27 @@ spec fn leaves_time(step: Step, period: Period, beat_ms: Int) -> Bool {
 }
 
 // A beat ends on the predicted one that's nearest to a period after its start. If the body can't
-// make that, it ends as soon afterward as the body can.
+// make that, it ends as soon afterward as the body can. A move's last beat is then held until the
+// next predicted one.
 pub spec fn Dance.keeps_time_with(self, pulse: Pulse) -> Bool {
-  is_timely(@move.steps[@step_index], @period, @beat_start, @beat_end, pulse)
+  is_last = @beats_done() + 1 == @move.beats()
+  is_timely(@move.steps[@step_index], @period, @beat_start, @beat_end, pulse, is_last)
 }
 
-spec fn is_timely(step: Step, chosen_at: Period, start: Int, end: Int, pulse: Pulse) -> Bool {
+spec fn is_timely(
+  step: Step,
+  chosen_at: Period,
+  start: Int,
+  end: Int,
+  pulse: Pulse,
+  is_last: Bool,
+) -> Bool {
   beats = (start - pulse.anchor + pulse.period / 2).floor_div(pulse.period) + 1
   predicted = pulse.anchor + beats * pulse.period
+  if is_last and not pulse.has_beat_at(end) { return false }
   if leaves_time(step, chosen_at, predicted - start) { return end == predicted }
-  end > predicted and not leaves_time(step, chosen_at, end - 1 - start)
+  sooner = end - if is_last { pulse.period } else { 1 }
+  end > predicted and not leaves_time(step, chosen_at, sooner - start)
 }
 
 pub fn Dance.new(move: Move, pulse: Pulse, start: Int) -> Dance {
@@ -44,7 +55,7 @@ pub fn Dance.new(move: Move, pulse: Pulse, start: Int) -> Dance {
   claim result.move == move and result.period == pulse.period and result.beats_done() == 0
   claim result.started == start and result.beat_start == start and result.keeps_time_with(pulse)
 
-  beat_end = end_of_beat(move.steps[0], pulse.period, start, pulse)
+  beat_end = end_of_beat(move.steps[0], pulse.period, start, pulse, move.beats() == 1)
   Dance { move, period: pulse.period, started: start, beat_start: start, beat_end }
 }
 
@@ -85,15 +96,16 @@ pub fn Dance.after_beat(self, pulse: Pulse) -> Dance? {
   }
 
   step = try @move.steps.get(step_index)
-  beat_end = end_of_beat(step, @period, @beat_end, pulse)
+  is_last = @beats_done() + 2 == @move.beats()
+  beat_end = end_of_beat(step, @period, @beat_end, pulse, is_last)
   Dance { ..self, step_index, beat_in_step, beat_start: @beat_end, beat_end }
 }
 
 // Aims for the predicted beat that's about one period away, and arrives late if the body has to.
-fn end_of_beat(step: Step, chosen_at: Period, start: Int, pulse: Pulse) -> Int {
+fn end_of_beat(step: Step, chosen_at: Period, start: Int, pulse: Pulse, is_last: Bool) -> Int {
   proved require step.fits(chosen_at)
   claim leaves_time(step, chosen_at, result - start)
-  claim is_timely(step, chosen_at, start, result, pulse)
+  claim is_timely(step, chosen_at, start, result, pulse, is_last)
 
   var end = pulse.beat_after(start + pulse.period / 2)
   for part in Part.all {
@@ -101,7 +113,7 @@ fn end_of_beat(step: Step, chosen_at: Period, start: Int, pulse: Pulse) -> Int {
     end = max(end, start + (2 * step.gesture_of(part).quickest_ms).ceil_div(half_beats))
   }
 
-  end
+  if is_last { pulse.beat_after(end - 1) } else { end }
 }
 
 // Unless the tempo has risen since a move was chosen, a bird that's on the beat stays exactly on

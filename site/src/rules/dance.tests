@@ -85,3 +85,9 @@ test "a move that follows a rise in tempo still lasts a whole number of beats" {
   while dance.after_beat(faster) is some(next) { dance = next }
   expect dance.beat_end - dance.started == 4 * faster.period
 }
+
+test "a last beat that the body can't make is held until the next" {
+  twirls = Move { steps: [Step { lead: :twirl, beats: 2 }] }
+  (period, end) = each((450, 950), (449, 1398), (300, 1100))
+  expect beat_ends(twirls, Pulse { period, anchor: 500 }) == [500, end]
+}
