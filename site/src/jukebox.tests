@@ -1,5 +1,6 @@
 import test_tabs { css, wait }
 import ./music/speaker { Speaker }
+import ./music/synth { Note }
 import ./rules/samples { fanned_bows, stomps, twirl_and_hop }
 import ./visitor { Silence, arrive, arrive_knowing, guess }
 
@@ -114,4 +115,29 @@ test "over a tune, the bird spends most of its time on its repertoire" {
   }
 
   expect glimpses > 20
+}
+
+// These take `lag` to sound a note, and a phone call suspends them from one time until another.
+data Headphones { lag: Int = 0, call_starts: Int, call_ends: Int }
+
+fn Headphones.is_suspended(self, now: Int) -> Bool { @call_starts <= now < @call_ends }
+
+Headphones is Speaker {
+  fn play(self, _note: Note) {}
+
+  fn earliest(self, now: Int) -> Int? {
+    if @is_suspended(now) { none } else { now + @lag }
+  }
+}
+
+test "the bird doesn't dance to a tune while the browser's audio is suspended"
+    with Speaker = Headphones { call_starts: 4000, call_ends: 12_000 } {
+  tab = arrive()
+  tab.click("Billabong Boogie")
+  wait(4s)
+  expect guess(tab) == "116"
+  wait(7s)
+  expect guess(tab) == ""
+  wait(6s)
+  expect guess(tab) == "116"
 }

@@ -10,6 +10,8 @@ pub data Silence {}
 
 pub Silence is Speaker {
   fn play(self, _note: Note) {}
+
+  fn earliest(self, now: Int) -> Int? { now }
 }
 
 pub fn arrive() -> BrowserTab {

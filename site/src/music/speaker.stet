@@ -6,12 +6,23 @@ import ./synth { Note, Voice, sample_rate, samples }
 pub port Speaker {
   // Plays a note at its time on the page's clock, or at once if that has passed.
   play(note: Note)
+
+  // The earliest time, from `now` on, at which a note could be heard. There's none while the
+  // browser has suspended its audio.
+  earliest(now: Int) -> Int?
 }
 
 pub data WebAudio {}
 
 pub WebAudio is Speaker {
   fn play(self, note: Note) { start(note) }
+
+  fn earliest(self, now: Int) -> Int? {
+    Rig { context, .. } = try woken_rig()
+    if context.state != :running { return none }
+    reading = read_clocks(context)
+    max(now, (1000.0 * (reading.page + reading.latency)).ceil().to_int_clamped())
+  }
 }
 
 data Rig { context: AudioContext, volume: GainNode, buffers: List<AudioBuffer> }
@@ -37,10 +48,14 @@ fn buffer_of(voice: Voice, context: AudioContext) -> AudioBuffer {
   buffer
 }
 
-fn start(note: Note) {
+fn woken_rig() -> Rig? {
   if @rig is none and window.supports("AudioContext") { @rig = set_up() }
-  Rig { context, volume, buffers } = @rig else return
-  if context.state != :running { wake(context) }
+  if @rig is some(Rig { context, .. }) and context.state != :running { wake(context) }
+  @rig
+}
+
+fn start(note: Note) {
+  Rig { context, volume, buffers } = woken_rig() else return
   source = AudioBufferSourceNode(
     context,
     buffer: buffers[Int(note.voice)],
