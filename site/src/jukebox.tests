@@ -141,3 +141,38 @@ test "the bird doesn't dance to a tune while the browser's audio is suspended"
   wait(6s)
   expect guess(tab) == "116"
 }
+
+type Tenths = Int where 0 <= it <= 8
+
+test "the bird is never given a note for a time at which the speaker can't sound it" (
+  lag: Tenths,
+  call_at: Tenths,
+  call_lasts: Tenths,
+  hidden_for: Tenths,
+)
+    with Speaker = Headphones {
+      lag: 100 * lag,
+      call_starts: 100 * call_at,
+      call_ends: 100 * (call_at + call_lasts),
+    } {
+  set_time_limit(2m)
+  tab = arrive()
+  var notes_seen = 0
+  for tenth in 1..=20 {
+    wait(100ms)
+    if tenth == 1 { tab.click("Galah Galop") }
+    if tenth == 5 { tab.hide() }
+    if tenth == 5 + hidden_for { tab.show() }
+
+    // A tenth of a second ends with its frames, so that's when these notes were handed over.
+    notes = Speaker.play.calls.map(call => call.args.note)
+    for note in notes[notes_seen..] {
+      earliest = Speaker.earliest(100 * tenth) else panic("{note} was played during the call")
+      expect note.at >= earliest
+    }
+
+    notes_seen = notes.size
+  }
+
+  expect notes_seen > 0
+}
