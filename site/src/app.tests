@@ -1,6 +1,6 @@
-import test_tabs { css, open_tab, role, wait }
+import test_tabs { becomes_true, css, open_tab, role, wait }
 import ./rules/samples { fanned_bows, twirl_and_hop }
-import ./visitor { Silence, arrive, arrive_knowing }
+import ./visitor { Silence, arrive, arrive_knowing, guess }
 
 test "the page shows the bird" with test_tabs {
   expect open_tab("/").is_visible(role(:img, "A cockatoo on a branch"))
@@ -25,6 +25,13 @@ test "on a phone the page fits, and the bird stays in sight above the jukebox"
   expect not tab.overflows_horizontally(css("html"))
     and not tab.overflows_horizontally(css(".records"))
   expect tab.bounding_box(css(".stage")).y == 0.0
+}
+
+test "a tune gets going with the browser's real audio" with test_tabs {
+  set_time_limit(2m)
+  tab = arrive()
+  tab.click("Wattle Waltz")
+  expect becomes_true(1m, () => guess(tab) == "144")
 }
 
 test "random use, with the browser's real audio, breaks nothing" with test_tabs {

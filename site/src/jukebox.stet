@@ -1,5 +1,6 @@
 // Plays a tune into the room. The bird gets only its sounds, as it does with the drums.
 import ./music/band { Band, Tempo }
+import ./music/speaker { Speaker }
 import ./music/tunes { Tune }
 import ./perch
 
@@ -26,7 +27,10 @@ task play {
   var band = Band(tune, perch.now)
   loop {
     now = perch.milliseconds(await Window.next_frame())
-    for note in band.upcoming_notes(now, @tempo) { perch.play(note) }
+
+    // The bird hears each note at its time, so the band has to wait for the speaker.
+    earliest = Speaker.earliest(now) else continue
+    for note in band.upcoming_notes(earliest, @tempo) { perch.play(note) }
   }
 }
 
