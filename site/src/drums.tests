@@ -79,3 +79,13 @@ test "each pad's key plays its own drum" {
   for key in tab.texts(css("[class*=drum-] kbd")) { tab.press(key.lower_ascii()) }
   expect Speaker.play.calls.map(call => call.args.note.voice) == [:kick, :tom, :snare, :block]
 }
+
+test "a Russian keyboard can drum" {
+  tab = arrive()
+  for key in ["в", "а", "о", "л"] {
+    tab.press(key)
+    wait(500ms)
+  }
+
+  expect guess(tab) == "120"
+}
