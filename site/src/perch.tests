@@ -75,3 +75,14 @@ test "to drums, even a bird with a repertoire spends more time on experiments" {
   expect labels.count(label => label == "Trying something new")
     > labels.count(label => label == "From the repertoire")
 }
+
+test "one thumb can applaud while the other is on a drum" {
+  set_time_limit(2m)
+  tab = arrive()
+  drum(tab, 9)
+  tab.finger_down("Boom", 20.0, 20.0)
+  tab.finger_down("Applaud", 20.0, 20.0, finger: 2)
+  tab.finger_up(finger: 2)
+  tab.finger_up()
+  expect tab.count(css("#practicing li")) == 1
+}
