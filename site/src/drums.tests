@@ -1,6 +1,7 @@
-import test_tabs { css, wait }
+import test_tabs { BrowserTab, css, wait }
 import ./music/speaker { Speaker }
-import ./visitor { Silence, arrive, drum, guess }
+import ./rules/samples { stomps }
+import ./visitor { Silence, arrive, arrive_knowing, drum, guess }
 
 with test_tabs, Speaker = Silence {}
 
@@ -88,4 +89,37 @@ test "a Russian keyboard can drum" {
   }
 
   expect guess(tab) == "120"
+}
+
+// Presses a control in one of the ways that someone who's drumming might.
+fn press_by(tab: BrowserTab, control: Str, way: Str) {
+  match way {
+    "mouse" => tab.click(control)
+    "enter" => tab.press_in(control, "enter")
+    "finger" => tab.tap(control)
+    else => {
+      targets = if way == "second finger" { ["Tik", control] } else { [control, "Tik"] }
+      for index, target in targets { tab.finger_down(target, 10.0, 10.0, finger: index + 1) }
+      for finger in 1..=2 { tab.finger_up(finger: finger) }
+    }
+  }
+}
+
+test "a control that's used in mid-dance acts once, whatever presses it" {
+  set_time_limit(2m)
+  way = each("mouse", "enter", "finger", "first finger", "second finger")
+  tab = arrive_knowing([stomps])
+  for control in ["Boom", "Applaud", "Ask for Outback Stomp"] { press_by(tab, control, way) }
+  voices = Speaker.play.calls.map(call => call.args.note.voice).filter(voice => voice != :block)
+  expect voices == [:kick, :applause] and tab.count(css(".requested")) == 1
+}
+
+test "a finger that scrolls the page from a button doesn't press it" {
+  set_time_limit(2m)
+  tab = arrive()
+  tab.resize(360, 740)
+  tab.finger_down("Applaud", 20.0, 40.0)
+  tab.finger_move("Applaud", 20.0, -100.0)
+  tab.finger_up()
+  expect Speaker.play.calls.is_empty()
 }
