@@ -6,11 +6,13 @@ import ../perch
 pub view Pads() {
   <div class="pads">
     for drum in Drum.all { <Pad drum={drum}/> }
+    // A finger makes no click while another is on a drum.
     <button
       class="plain pad applause"
       class.deserved={perch.bird.spotlight?.is_applauded == false}
       aria-label="Applaud"
-      on.click={perch.applaud()}
+      on.pointerup={if event.touch { perch.applaud() }}
+      on.click={if not event.touch { perch.applaud() }}
     >
       <strong><Icon name={icons.heart}/>"Applaud"</strong>
       <kbd>"Space"</kbd>

@@ -53,12 +53,14 @@ view Card(move: Move) {
       if @boredom.is_bored_of(move) { <p class="stale">"Bored of this for now"</p> }
     </div>
     <div class="buttons">
+      // A finger makes no click while another is on a drum.
       <button
         class="ghost icon small"
         class.requested={@request == move}
         aria-label="Ask for {@name}"
         data-tip="Ask for it next"
-        on.click={perch.ask_for(move)}
+        on.pointerup={if event.touch { perch.ask_for(move) }}
+        on.click={if not event.touch { perch.ask_for(move) }}
       >
         <Icon name={icons.play}/>
       </button>
