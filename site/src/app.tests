@@ -1,4 +1,6 @@
 import test_tabs { becomes_true, css, open_tab, role, wait }
+import ./rules/body { Gesture }
+import ./rules/moves { Move, Step }
 import ./rules/samples { fanned_bows, twirl_and_hop }
 import ./visitor { Silence, arrive, arrive_knowing, guess }
 
@@ -25,6 +27,21 @@ test "on a phone the page fits, and the bird stays in sight above the jukebox"
   expect not tab.overflows_horizontally(css("html"))
     and not tab.overflows_horizontally(css(".records"))
   expect tab.bounding_box(css(".stage")).y == 0.0
+}
+
+fn many_moves() -> List<Move> {
+  Gesture.all[1..7].map(lead => Move { steps: [Step { lead, beats: 4 }] })
+}
+
+const last_button = "#repertoire li:last-child button:last-child"
+
+test "in a narrow window, a tune that gets the focus isn't behind the stage" with test_tabs {
+  set_time_limit(2m)
+  tab = arrive_knowing(many_moves())
+  tab.resize(900, 800)
+  tab.focus(css(last_button))
+  while not tab.is_focused("Galah Galop") { tab.press("shift+tab") }
+  expect not tab.bounding_box("Galah Galop").overlaps(tab.bounding_box(css(".stage")))
 }
 
 test "a tune gets going with the browser's real audio" with test_tabs {
