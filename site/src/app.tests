@@ -44,6 +44,26 @@ test "in a narrow window, a tune that gets the focus isn't behind the stage" wit
   expect not tab.bounding_box("Galah Galop").overlaps(tab.bounding_box(css(".stage")))
 }
 
+test "the keyboard reaches every control, and each is in sight while it has the focus"
+    with test_tabs {
+  set_time_limit(5m)
+  (width, height) = each((360, 740), (900, 800), (900, 500), (1280, 800))
+  tab = arrive_knowing(many_moves())
+  tab.resize(width, height)
+  tab.focus(css(last_button))
+  controls = tab.count(css("button, input:enabled"))
+  for (key, end) in [("shift+tab", "How it works"), ("tab", css(last_button))] {
+    for _ in 1..controls {
+      tab.press(key)
+      focused = tab.bounding_box(css(":focus"))
+      expect 0.0 < focused.y + focused.height / 2.0 < F64(height)
+      expect not focused.overlaps(tab.bounding_box(css(".stage")))
+    }
+
+    expect tab.is_focused(end)
+  }
+}
+
 test "a tune gets going with the browser's real audio" with test_tabs {
   set_time_limit(2m)
   tab = arrive()
