@@ -4,6 +4,7 @@
 
 :root {
   --radius: 12px;
+  --narrow-stage-height: 44svh;
   --font-heading: "Iowan Old Style", "Palatino Linotype", Palatino, Georgia, serif;
 
   /* The page is always dark on a screen, so the light colors are only for paper. */
@@ -22,3 +23,8 @@ h1, h2, h3 { font-family: var(--font-heading); letter-spacing: 0 }
 [data-part="feet"] { --part: #6fd6bd }
 [data-part="crest"] { --part: #ffd83a }
 [data-part="wings"] { --part: #a9b8ff }
+
+/* Here the stage stays at the top (stage.css), and mustn't hide a control that gets the focus. */
+@media (width < 1000px) and (height >= 640px) {
+  html { scroll-padding-top: calc(var(--narrow-stage-height) + 16px) }
+}

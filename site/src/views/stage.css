@@ -25,7 +25,7 @@ g:nth-child(even) > .heart { fill: #ffb3c1 }
 }
 
 @media (width < 1000px) {
-  .stage { flex: none; height: 44svh }
+  .stage { flex: none; height: var(--narrow-stage-height) }
   .stage > svg { height: calc(100% - 22px); overflow: visible }
   .guess { top: 12px; left: 14px }
   .guess strong { font-size: 2rem }
