@@ -1,6 +1,6 @@
 import test_tabs { css, wait }
 import ./rules/samples { fanned_bows, stomps, twirl_and_hop }
-import ./visitor { Silence, arrive, arrive_knowing, drum }
+import ./visitor { Silence, applaud_a_move, arrive, arrive_knowing, drum }
 
 with test_tabs, Speaker = Silence {}
 
@@ -85,4 +85,14 @@ test "one thumb can applaud while the other is on a drum" {
   tab.finger_up(finger: 2)
   tab.finger_up()
   expect tab.count(css("#practicing li")) == 1
+}
+
+test "the caption doesn't promise to remember a move that was just forgotten" {
+  tab = arrive()
+  name = applaud_a_move(tab)
+  promise = "Biscuit will remember that you liked the {name}."
+  expect tab.is_visible(promise)
+  tab.click("Forget {name}")
+  tab.click(css("dialog .danger"))
+  expect not tab.is_visible(promise)
 }
