@@ -18,8 +18,9 @@ fn advice() -> Text {
 
   if bird.spotlight is some(lit) {
     move = name_of(lit.move)
-    if lit.is_applauded { return "{name} will remember that you liked the {move}." }
-    if not saved.memory.tricks.has(lit.move) { return "Like the {move}? Applaud to keep it." }
+    is_kept = saved.memory.tricks.has(lit.move)
+    if lit.is_applauded and is_kept { return "{name} will remember that you liked the {move}." }
+    if not lit.is_applauded and not is_kept { return "Like the {move}? Applaud to keep it." }
   }
 
   if jukebox.playing is not none {
