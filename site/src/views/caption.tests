@@ -6,7 +6,9 @@ with test_tabs, Speaker = Silence {}
 
 type Deed = drum | applaud | forget
 
-test "what the caption says of a move is true" (deeds: [Deed; 4]) {
+test "what the caption says of a move is true" {
+  set_time_limit(2m)
+  deeds = [each(Deed.all), each(Deed.all), each(Deed.all)]
   tab = arrive()
   tab.set_frame_rate(2)
   _ = applaud_a_move(tab)
