@@ -6,24 +6,33 @@ Tap rhythms for a cockatoo that finds the beat, invents moves, and develops a st
     stet test
     stet prove
 
+## Questions for the owner
+
+- **Should a late move be stretched to land on the beat?** If the tempo rises past what the body can do, the move's last beat is held until the next predicted one, so a four-beat move may take five. An unsteady hand causes that in about one move in 70. The alternative is to end between beats, which leaves moves with a fraction of one.
+- **Should the bird finish its move when it loses the pulse?** It stops at once, even in mid-beat, as it does for a nap. Finishing could mean dancing on in silence for ten seconds or more.
+- **Should no two moves have the same name?** A name is worked out from the steps, and two cards typically share one by the 40th move that's kept. Their steps still differ, and each button acts on its own card. Unique names would have to be saved.
+- **Should the page say so if its save can't be read?** It starts a new bird without a word, and keeps the old text under the key "cockatoo.unread", which nothing restores.
+- **Should the bird say so when it drops a request?** It does that silently if the music turns out to be too fast after it has agreed.
+
 ## How to play
 
-- **Drum** on any letter keys, or on the pads. Four even taps are enough, from 50 to 200 beats a minute. The strip under the stage shows what the bird heard, and where it expects the next beats.
+- **Drum** on the letter keys of any alphabet, or on the pads. Four even taps are enough, from 50 to 200 beats a minute. The bird lets go of the pulse after 2.6 seconds of silence, or if it keeps hearing fewer than four taps in five seconds. The strip under the stage shows what the bird heard, and where it expects the next beats.
 - **Applaud** with Space, to keep a move. Since Space is taken, Enter presses the button that has the focus. Applause counts once for each performance. It goes to the previous move for the first 0.6 seconds of a new one, and may come up to 5 seconds late.
 - **Let it nap,** once it has danced 16 beats, and the two most applauded new moves stick. A drum spoils the nap, after the first of its six seconds. Half an hour without dancing, timed to within 10 seconds, makes them all stick, and starts a new visit. With three moves learned, it finds its wings.
-- **Play a tune,** and it performs mostly from its repertoire. Move the tempo yourself, or leave that to the Sly DJ. A tune waits while its tab is hidden.
+- **Play a tune,** and it performs mostly from its repertoire. Move the tempo yourself, or leave that to the Sly DJ. A tune waits while its tab is hidden, or the browser has suspended its audio.
 - **Ask for a move** from its card. The bird refuses if the music is too fast for it, or if it's bored, because that has been three of its last eight moves.
 
-The bird's name, moves and visits are saved in the browser. Its boredom and tiredness aren't.
+The bird's name, moves and visits are saved in the browser. Its boredom and tiredness aren't. A browser that's killed can lose the last minute of saves, and if two tabs save within a few milliseconds, one change may be lost.
 
 ## The rules that it keeps
 
 The proofs are about calls that return, and don't rule out a panic. Those about the whole page also assume that it runs as Stet's experimental model says.
 
-**It predicts beats only from sounds already played.** A tune's notes are queued a quarter of a second early, so there's a future to peek at.
+**It predicts beats only from sounds already played.** A tune's notes are queued a quarter of a second early, and earlier if the speaker lags, so there's a future to peek at.
 - Proved of the whole page: each sound is queued for the bird with the time that the speaker was given, and the bird is only moved on to the time of a frame that has come.
 - Proved: nothing that's queued for later makes any difference to the bird, and a sound leaves the queue just as it's played. The ear makes up no sound, and shifts none in time. Silence can take its idea of the pulse away but never alter it, and until its fourth doubt in a row, a sound only adjusts that idea.
-- Only tested: that it finds the right pulse, how far an adjustment goes, how soon it follows a change, and when it lets a pulse go. So are the queuing of every note, the times of taps and frames, and the sum that says when the speaker starts a note. Nothing checks when the browser really makes the sound.
+- Only tested: that it finds the right pulse, how far an adjustment goes, how soon it follows a change, and when it lets a pulse go. So are the queuing of every note, the times of taps and frames, the sum that says when the speaker starts a note, and that a tune's notes are timed for when the speaker can sound them.
+- Nothing checks that the browser reports its lag truly. The bird still hears the notes that were already queued when the audio was suspended, and it hears a tap as it's made, however late the speaker is.
 
 **It chooses moves that its body can finish at the estimated tempo.** The time that each gesture needs is given by the table in body.stet.
 - Proved: it starts only moves that fit its estimate at that moment. However the tempo then changes, the pace that's handed to the drawing leaves each swing its time, and fills the step with whole swings. That's the pace with the least strain, at the tempo for which the move was chosen.
@@ -32,15 +41,17 @@ The proofs are about calls that return, and don't rule out a panic. Those about 
 
 **Every learned move lasts a whole number of beats.**
 - Proved: a move has from 1 to 12 whole beats. The bird goes through them one at a time, with no gap, and begins the next move just after the last. Only losing the pulse, a nap, or a page that's 1.2 seconds late for a beat can cut a move short.
-- Proved: each beat ends on the predicted one that's nearest to a period after its start, or if the body can't make that, as soon afterward as it can. So while the predicted pulse stays the same, a bird that's on the beat stays exactly on it. If the tempo rises in mid-move, the move still has a whole number of the bird's beats, but they may fall behind the music's.
+- Proved: each beat ends on the predicted one that's nearest to a period after its start, or if the body can't make that, as soon afterward as it can. So while the predicted pulse stays the same, a bird that's on the beat stays exactly on it.
+- Proved: however the tempo has changed, a move's last beat ends on one that the bird predicted as that beat began. So if the move began on a beat of that same pulse, it lasts a whole number of them. The music itself may differ from the prediction.
 - Checked as it runs, and tested: a saved move with a fraction of a beat is refused.
 
 **Applause preserves, repetition bores, and rest makes things stick.**
-- Proved: applause goes to the latest move that there's been time to react to, and counts once for a performance. The page saves it for no other move. It adds one to that move's count, up to 999,999, changes no other move, and teaches nothing.
+- Proved: applause goes to the latest move that there's been time to react to, and the bird takes it once for a performance. The page saves it for no other move. It adds one to that move's count, up to 999,999, changes no other move, and teaches nothing.
 - Proved: the bird never begins a move that has been three of its last eight since it rested, though it can always just keep time. When a move ends, it grants a waiting request, unless that's too fast, boring or forgotten.
-- Proved: a nap rests the bird only if it runs its course. It teaches the two most applauded of the moves being practiced, or all if there are fewer, and a full rest teaches every kept move. Each reports just the moves that it taught, and adds no applause.
+- Proved: a nap rests the bird only if it runs its course, and any drum or note that reaches the bird after the first second ends it. A nap teaches the two most applauded of the moves being practiced, or all if there are fewer, and a full rest teaches every kept move. Each reports just the moves that it taught, and adds no applause.
 - Proved: of the changes that the memory allows, only forgetting loses a move or its applause. That leaves the other moves alone, and the page asks first.
-- Only tested: the times and the 16 beats that "How to play" gives, that a drum spoils a nap, which move wins a tie, the pull of applause on new inventions, and that a tune gets more of the repertoire than drums do. So are noticing a rest, saving, and that the page never replaces the whole memory.
+- Only tested: that the page saves earned applause exactly once, teaches moves only after a whole nap or a rest, and forgets the move that it asked about.
+- Only tested: the times and the 16 beats that "How to play" gives, which move wins a tie, the pull of applause on new inventions, and that a tune gets more of the repertoire than drums do. So are noticing a rest, saving, and that the page never replaces the whole memory.
 
 What the page shows is only tested. The sounds are tested for level and pitch, but nobody has judged them by ear.
 
