@@ -8,19 +8,19 @@ Tap rhythms for a cockatoo that finds the beat, invents moves, and develops a st
 
 ## Questions for the owner
 
-- **Should a late move be stretched to land on the beat?** If the tempo rises past what the body can do, the move's last beat is held until the next predicted one, so a four-beat move may take five. An unsteady hand causes that in about one move in 70. The alternative is to end between beats, which leaves moves with a fraction of one.
-- **Should the bird finish its move when it loses the pulse?** It stops at once, even in mid-beat, as it does for a nap. Finishing could mean dancing on in silence for ten seconds or more.
 - **Should no two moves have the same name?** A name is worked out from the steps, and two cards typically share one by the 40th move that's kept. Their steps still differ, and each button acts on its own card. Unique names would have to be saved.
 - **Should the page say so if its save can't be read?** It starts a new bird without a word, and keeps the old text under the key "cockatoo.unread", which nothing restores.
 - **Should the bird say so when it drops a request?** It does that silently if the music turns out to be too fast after it has agreed.
 
 ## How to play
 
-- **Drum** on the letter keys of any alphabet, or on the pads. Four even taps are enough, from 50 to 200 beats a minute. The bird lets go of the pulse after 2.6 seconds of silence, or if it keeps hearing fewer than four taps in five seconds. The strip under the stage shows what the bird heard, and where it expects the next beats.
+- **Drum** on the letter keys of any alphabet, or on the pads. Four even taps are enough, from 50 to 200 beats a minute. The bird lets go of the pulse after 2.6 seconds of silence, or if it keeps hearing fewer than four taps in five seconds, and then it stops at once, even in mid-beat. The strip under the stage shows what the bird heard, and where it expects the next beats.
 - **Applaud** with Space, to keep a move. Since Space is taken, Enter presses the button that has the focus. Applause counts once for each performance. It goes to the previous move for the first 0.6 seconds of a new one, and may come up to 5 seconds late.
 - **Let it nap,** once it has danced 16 beats, and the two most applauded new moves stick. A drum spoils the nap, after the first of its six seconds. Half an hour without dancing, timed to within 10 seconds, makes them all stick, and starts a new visit. With three moves learned, it finds its wings.
-- **Play a tune,** and it performs mostly from its repertoire. Move the tempo yourself, or leave that to the Sly DJ. A tune waits while its tab is hidden, or the browser has suspended its audio.
+- **Play a tune,** and it performs mostly from its repertoire. Move the tempo yourself, or leave that to the Sly DJ. If the tempo rises past what the body can do, a late move is stretched to land on the beat, so a four-beat move may take five. A tune waits while its tab is hidden, or the browser has suspended its audio.
 - **Ask for a move** from its card. The bird refuses if the music is too fast for it, or if it's bored, because that has been three of its last eight moves.
+
+On a touch screen, only Applaud and Ask work while another finger is on a pad, apart from the pads themselves.
 
 The bird's name, moves and visits are saved in the browser. Its boredom and tiredness aren't. A browser that's killed can lose the last minute of saves, and if two tabs save within a few milliseconds, one change may be lost.
 
