@@ -1,8 +1,8 @@
 import json
-import test_tabs { css, wait }
+import test_tabs { BrowserTab, css, wait }
 import ./music/speaker { Speaker }
 import ./rules/samples { fanned_bows, knowing, stomps }
-import ./visitor { Silence, arrive_knowing, drum }
+import ./visitor { Silence, applaud_a_move, arrive, arrive_knowing, arrive_with, drum }
 
 with test_tabs, Speaker = Silence {}
 
@@ -30,4 +30,50 @@ test "no save loses a move that another tab has kept, even if this one hasn't he
   expect tab.is_visible("Sunday Royal Bow")
   tab.reload()
   expect tab.is_visible("Sunday Royal Bow")
+}
+
+// This was saved on visit 4, and the Sunday Royal Bow's beats were then changed to 1.5.
+const damaged = `{"tricks":[`
+  + `[{"steps":[{"lead":"stomp","beats":4}]},{"cheers":3,"is_learned":true}],`
+  + `[{"steps":[{"lead":"bow","partner":"fan","beats":1.5}]},{"cheers":1,"is_learned":true}],`
+  + `[{"steps":[{"lead":"twirl","beats":2},{"lead":"hop","partner":"quiver","beats":1}]},`
+  + `{"cheers":2,"is_learned":false}]`
+  + `],"visit":4}`
+
+const one_lost = "Biscuit's save was damaged, and 1 move was lost."
+
+fn notices(tab: BrowserTab) -> List<Text> { tab.texts(css(".toast[data-kind=warning]")) }
+
+test "a damaged move is left out, and a notice says so until it's dismissed" {
+  tab = arrive_with(damaged)
+  expect tab.is_visible("Visit 4")
+  expect tab.texts(css("#repertoire h3")) == ["Outback Stomp"]
+  expect tab.texts(css("#practicing h3")) == ["Bonza Pogo Twirl"]
+  expect tab.texts(css(".facts")) == ["3 beats · ♥ 2 · up to 133 bpm", "4 beats · ♥ 3"]
+  wait(1m)
+  expect notices(tab) == [one_lost]
+  tab.click("Dismiss")
+  drum(tab, 6)
+  expect notices(tab).is_empty()
+}
+
+test "once the bird has saved again, the notice doesn't return, and the old text is kept aside" {
+  set_time_limit(2m)
+  tab = arrive_with(damaged)
+  while tab.count(css(".trick")) < 3 { _ = applaud_a_move(tab) }
+  expect notices(tab) == [one_lost]
+  tab.reload()
+  expect tab.count(css(".trick")) == 3 and notices(tab).is_empty()
+  expect tab.stored(:local, "cockatoo.unread") == damaged
+}
+
+test "a save that's cut off gives a new bird and a notice, and a first visit has no notice" {
+  expect notices(arrive()).is_empty()
+  cut_off = damaged.first_bytes(45)
+  tab = arrive_with(cut_off)
+  expect tab.is_visible("Visit 1") and tab.count(css(".trick")) == 0
+  expect notices(tab) == ["Biscuit's save couldn't be read, so this is a new bird."]
+  drum(tab, 6)
+  tab.reload()
+  expect notices(tab).is_empty() and tab.stored(:local, "cockatoo.unread") == cut_off
 }

@@ -1,6 +1,6 @@
 // Things that a visitor does, for the page tests to share.
 import json
-import test_tabs { BrowserTab, css, open_tab, wait }
+import test_tabs { BrowserTab, css, open_blank_tab, open_tab, wait }
 import ./music/speaker { Speaker }
 import ./music/synth { Note }
 import ./rules/moves { Move }
@@ -23,6 +23,15 @@ pub fn arrive() -> BrowserTab {
 pub fn arrive_knowing(moves: [Move]) -> BrowserTab {
   tab = arrive()
   tab.store(:local, "cockatoo", json.encode(knowing(moves)))
+  tab
+}
+
+// Opens the page with this text already saved.
+pub fn arrive_with(save: Str) -> BrowserTab {
+  tab = open_blank_tab()
+  tab.store(:local, "cockatoo", save)
+  tab.visit("/")
+  tab.set_frame_rate(10)
   tab
 }
 
