@@ -1,7 +1,7 @@
 import json
 import test_tabs { BrowserTab, css, wait }
 import ./music/speaker { Speaker }
-import ./rules/samples { fanned_bows, knowing, stomps }
+import ./rules/samples { fanned_bows, knowing, stomps, twirl_and_hop }
 import ./visitor { Silence, applaud_a_move, arrive, arrive_knowing, arrive_with, drum }
 
 with test_tabs, Speaker = Silence {}
@@ -76,4 +76,31 @@ test "a save that's cut off gives a new bird and a notice, and a first visit has
   drum(tab, 6)
   tab.reload()
   expect notices(tab).is_empty() and tab.stored(:local, "cockatoo.unread") == cut_off
+}
+
+type Place = Int where 0 <= it < 3
+type Scrawl = Text where it.size <= 3
+
+test "whatever is written over part of one move, the page keeps the others, and tells of a loss" (
+  victim: Place,
+  from: u8,
+  length: u8,
+  scrawl: Scrawl,
+) {
+  set_time_limit(2m)
+  var taught = knowing([stomps, stomps, fanned_bows])
+  taught.applaud(twirl_and_hop)
+  whole = json.encode(taught).replace(`"visit":1`, `"visit":4`)
+  entry = json.parse(whole).at("tricks").item(victim).json()
+  start = Int(from) % entry.size
+  scrawled = entry[..start] + scrawl + entry[min(start + length, entry.size - 1)..]
+
+  // The page lists the newest move first.
+  var others = arrive_with(whole).texts(css(".trick"))
+  _ = others.remove(2 - victim)
+  tab = arrive_with(whole.replace(entry, scrawled))
+  cards = tab.texts(css(".trick"))
+  expect cards.filter(card => others.has(card)) == others and tab.is_visible("Visit 4")
+  expect notices(tab) == if cards.size == 3 { [] } else { [one_lost] }
+  expect tab.count(css("#repertoire li")) >= if victim == 2 { 2 } else { 1 }
 }
