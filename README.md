@@ -9,7 +9,6 @@ Tap rhythms for a cockatoo that finds the beat, invents moves, and develops a st
 ## Questions for the owner
 
 - **Should no two moves have the same name?** A name is worked out from the steps, and two cards typically share one by the 40th move that's kept. Their steps still differ, and each button acts on its own card. Unique names would have to be saved.
-- **Should the page say so if its save can't be read?** It starts a new bird without a word, and keeps the old text under the key "cockatoo.unread", which nothing restores.
 - **Should the bird say so when it drops a request?** It does that silently if the music turns out to be too fast after it has agreed.
 
 ## How to play
@@ -23,6 +22,8 @@ Tap rhythms for a cockatoo that finds the beat, invents moves, and develops a st
 On a touch screen, only Applaud and Ask work while another finger is on a pad, apart from the pads themselves.
 
 The bird's name, moves and visits are saved in the browser. Its boredom and tiredness aren't. A browser that's killed can lose the last minute of saves, and if two tabs save within a few milliseconds, one change may be lost.
+
+If a save is damaged, only the moves that can't be read are left out, and none is repaired. A move that repeats an earlier one counts as damaged, and so does one with a misspelled field. A notice says how many were lost, and stays until it's dismissed. If the damage isn't within a move, as when a save is cut off, the notice says that it couldn't be read, and the page opens with a new bird. Either way, the next save keeps the old text under the key "cockatoo.unread", which nothing restores, and after that the notice doesn't return.
 
 ## The rules that it keeps
 
@@ -51,7 +52,11 @@ The proofs are about calls that return, and don't rule out a panic. Those about 
 - Proved: a nap rests the bird only if it runs its course, and any drum or note that reaches the bird after the first second ends it. A nap teaches the two most applauded of the moves being practiced, or all if there are fewer, and a full rest teaches every kept move. Each reports just the moves that it taught, and adds no applause.
 - Proved: of the changes that the memory allows, only forgetting loses a move or its applause. That leaves the other moves alone, and the page asks first.
 - Only tested: that the page saves earned applause exactly once, teaches moves only after a whole nap or a rest, and forgets the move that it asked about.
-- Only tested: the times and the 16 beats that "How to play" gives, which move wins a tie, the pull of applause on new inventions, and that a tune gets more of the repertoire than drums do. So are noticing a rest, saving, and that the page never replaces the whole memory.
+- Only tested: the times and the 16 beats that "How to play" gives, which move wins a tie, the pull of applause on new inventions, and that a tune gets more of the repertoire than drums do. So are noticing a rest, saving, and that the page never replaces the whole memory, unless the save is damaged.
+
+**A move that can be read is never lost because another one is damaged.**
+- Proved: every move that was read from the save is kept, with its applause and whether it's learned. Of two entries for one move, that's the first.
+- Only tested: taking the save apart and reading each move, their order, the count of those lost, the notice, and keeping the old text aside. A save that's no longer JSON is taken apart by how the page spells it, so that doesn't work if it has also been laid out anew.
 
 What the page shows is only tested. The sounds are tested for level and pitch, but nobody has judged them by ear.
 
@@ -61,7 +66,7 @@ It's all in site/src.
 
 | | |
 |-|-|
-| rules/ | The bird's ear, body, memory and choices, with the claims. It has no vars or views. Start at bird.stet. |
+| rules/ | The bird's ear, body, memory and choices, and the reading of a save, with the claims. It has no vars or views. Start at bird.stet. |
 | music/ | The synthesizer, the scores, the band, the speaker, and the air that carries each note to the bird |
 | picture/ | Poses, the cockatoo and the scenery |
 | views/ | The panels and controls |

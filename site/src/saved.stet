@@ -1,25 +1,67 @@
 // What's kept in the browser between visits. Every open tab shares it.
 import storage
+import widgets/toasts
 import ./rules/memory { Memory }
 import ./rules/moves { Move }
+import ./rules/salvage { read_whole, salvage }
 
 pub const default_name = "Biscuit"
 
-live slot = storage.slot("cockatoo", Memory())
+const key = "cockatoo"
+
+// The slot reads only a whole save, so it keeps a damaged one aside as it saves over it.
+live slot = storage.slot(key, Memory(), from_text: read_whole)
 live name_slot = storage.slot<Text>("cockatoo-name", default_name)
 
-pub live memory = @slot.value
+// The damaged save that the person has been told about, while it's still there.
+var damaged_save: Text? = none
+
+// What could be read of that, until the next change hands it to the slot.
+var salvaged: Memory? = none
+
+pub live memory = @salvaged else @slot.value
 pub live typed_name = @name_slot.value
 pub live name: Text = if @typed_name.is_blank() { default_name } else { @typed_name.trim() }
 
 pub fn rename(typed: Str) { @name_slot.set(typed) }
 
-pub fn applaud(move: Move) { @slot.change(it => it.applaud(move)) }
+pub fn applaud(move: Move) { change(it => it.applaud(move)) }
 
-pub fn forget(move: Move) { @slot.change(it => it.forget(move)) }
+pub fn forget(move: Move) { change(it => it.forget(move)) }
 
-pub fn nap() -> List<Move> { @slot.change(it => it.nap()) }
+pub fn nap() -> List<Move> { change(it => it.nap()) }
 
-pub fn come_back(now: Moment) -> List<Move> { @slot.change(it => it.come_back(now)) }
+pub fn come_back(now: Moment) -> List<Move> { change(it => it.come_back(now)) }
 
-pub fn note_dancing(now: Moment) { @slot.change(it => it.note_dancing(now)) }
+pub fn note_dancing(now: Moment) { change(it => it.note_dancing(now)) }
+
+fn change<R: Owned>(make_change: pure fn(edit Memory) -> R) -> R {
+  // This tab may not have heard of the save that it's about to change.
+  check_for_damage()
+  rescued = @salvaged.take()
+  @slot.change(it => {
+    if rescued is some(readable) { it = readable }
+    make_change(edit it)
+  })
+}
+
+live other_tabs = storage.watch(key, on.outside_change: check_for_damage())
+
+task check_on_opening { check_for_damage() }
+
+fn check_for_damage() {
+  @slot.read_again()
+  save = if @slot.is_unreadable { Storage.get(:local, key) } else { none }
+  if save == @damaged_save { return }
+
+  @damaged_save = save
+  @salvaged = none
+  notice = if salvage(save else return) is some(found) {
+    @salvaged = found.memory
+    "{@name}'s save was damaged, and {found.lost.with_noun("move was", "moves were")} lost."
+  } else {
+    "{@name}'s save couldn't be read."
+  }
+
+  toasts.show(notice, kind: :warning, duration: 0s)
+}

@@ -42,7 +42,9 @@ const damaged = `{"tricks":[`
 
 const one_lost = "Biscuit's save was damaged, and 1 move was lost."
 
-fn notices(tab: BrowserTab) -> List<Text> { tab.texts(css(".toast[data-kind=warning]")) }
+fn notices(tab: BrowserTab) -> List<Text> {
+  tab.texts(css(".toast[data-kind=warning]")).map(toast => toast.replace(" ×", ""))
+}
 
 test "a damaged move is left out, and a notice says so until it's dismissed" {
   tab = arrive_with(damaged)
@@ -72,10 +74,58 @@ test "a save that's cut off gives a new bird and a notice, and a first visit has
   cut_off = damaged.first_bytes(45)
   tab = arrive_with(cut_off)
   expect tab.is_visible("Visit 1") and tab.count(css(".trick")) == 0
-  expect notices(tab) == ["Biscuit's save couldn't be read, so this is a new bird."]
+  expect notices(tab) == ["Biscuit's save couldn't be read."]
   drum(tab, 6)
   tab.reload()
   expect notices(tab).is_empty() and tab.stored(:local, "cockatoo.unread") == cut_off
+}
+
+test "damage that comes while the page is open is dealt with in the same way, heard or not" {
+  (is_heard, earlier) = (each(true, false), each("", json.encode(knowing([stomps])), "junk"))
+  tab = if earlier == "" { arrive() } else { arrive_with(earlier) }
+  if earlier == "junk" { tab.click("Dismiss") }
+  two_lost = damaged.replace("twirl", "whirl")
+  tab.store(:local, "cockatoo", two_lost, is_heard: is_heard)
+  if not is_heard { drum(tab, 6) }
+  expect notices(tab) == ["Biscuit's save was damaged, and 2 moves were lost."]
+  expect tab.texts(css(".facts")) == ["4 beats · ♥ 3"]
+  drum(tab, 6)
+  tab.reload()
+  expect tab.texts(css(".facts")) == ["4 beats · ♥ 3"] and tab.is_visible("Visit 4")
+  expect tab.stored(:local, "cockatoo.unread") == two_lost
+}
+
+test "the notice is given even if a full rest has the page save as it opens" {
+  rested = damaged.replace(`"visit":4`, `"visit":4,"last_danced":"2027-01-01T12:00:00Z"`)
+  tab = arrive_with(rested)
+  wait(10s)
+  expect tab.is_visible("Visit 5") and tab.count(css("#repertoire li")) == 2
+  expect notices(tab) == [one_lost] and tab.stored(:local, "cockatoo.unread") == rested
+}
+
+test "two tabs that open a damaged save both carry on from what could be read" {
+  (first, second) = (arrive_with(damaged), arrive())
+  first.click("Forget Bonza Pogo Twirl")
+  first.click(css("dialog .danger"))
+  drum(second, 6)
+  for tab in [first, second] {
+    expect tab.texts(css(".trick h3")) == ["Outback Stomp"] and notices(tab) == [one_lost]
+  }
+
+  expect first.stored(:local, "cockatoo.unread") == damaged
+}
+
+test "a damaged save stays where it is until there's room to keep it aside" {
+  tab = arrive_with(damaged)
+  tab.set_storage_full(true)
+  tab.click("Forget Bonza Pogo Twirl")
+  tab.click(css("dialog .danger"))
+  expect tab.count(css(".trick")) == 1 and tab.stored(:local, "cockatoo") == damaged
+  tab.set_storage_full(false)
+  drum(tab, 6)
+  expect notices(tab) == [one_lost] and tab.stored(:local, "cockatoo.unread") == damaged
+  tab.reload()
+  expect tab.texts(css(".trick h3")) == ["Outback Stomp"]
 }
 
 type Place = Int where 0 <= it < 3
@@ -96,7 +146,11 @@ test "whatever is written over part of one move, the page keeps the others, and 
   scrawled = entry[..start] + scrawl + entry[min(start + length, entry.size - 1)..]
 
   // The page lists the newest move first.
-  var others = arrive_with(whole).texts(css(".trick"))
+  var others: List<Text> = [
+    "Bonza Pogo Twirl twirls, then hops with crest quivers 3 beats · ♥ 1 · up to 133 bpm",
+    "Sunday Royal Bow bows with crest fans 4 beats · ♥ 1",
+    "Outback Stomp stomps 4 beats · ♥ 2",
+  ]
   _ = others.remove(2 - victim)
   tab = arrive_with(whole.replace(entry, scrawled))
   cards = tab.texts(css(".trick"))

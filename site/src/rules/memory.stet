@@ -14,6 +14,7 @@ const highest_count = 999_999
 pub type Count = Int where 1 <= it <= highest_count
 
 pub data Trick { cheers: Count = 1, is_learned: Bool = false }
+pub Trick is Json
 
 pub type Memory {
   pub readonly tricks: Map<Move, Trick> = Map(),
@@ -24,9 +25,23 @@ pub type Memory {
   claim every pub method except [forget] { loses_nothing(old self, self) }
   claim every pub method except [applaud] { adds_no_applause(old self, self) }
 
-pub Memory is Json
+pub Memory is Json { is_saved = true }
 
 pub fn Memory.new() -> Memory { Memory {} }
+
+// This memory, but with the tricks that were read from a save. A repeated move is left out.
+pub fn Memory.with_tricks(self, entries: [(Move, Trick)]) -> Memory {
+  claim every move: Move {
+    result.tricks.get(move) == entries.first_where(entry => entry.0 == move)?.1
+  }
+
+  var tricks = Map<Move, Trick>()
+  for (move, trick) in entries {
+    if not tricks.has(move) { tricks[move] = trick }
+  }
+
+  Memory { ..self, tricks }
+}
 
 pub fn Memory.has_learned(self, move: Move) -> Bool { @tricks.get(move)?.is_learned else false }
 

@@ -1,0 +1,87 @@
+import ./samples { fanned_bows, knowing, stomps, twirl_and_hop }
+
+fn three_tricks() -> Memory {
+  var memory = knowing([stomps, stomps, fanned_bows])
+  memory.applaud(twirl_and_hop)
+  memory.note_dancing(Moment.epoch())
+  _ = memory.come_back(Moment.epoch() + 1h)
+  memory.forget(fanned_bows)
+  memory.applaud(fanned_bows)
+  memory.note_dancing(Moment.epoch() + 2h)
+  memory
+}
+
+fn without(take memory: Memory, moves: [Move]) -> Memory {
+  for move in moves { memory.forget(move) }
+  memory
+}
+
+fn entry_of(save: Str, place: Int) -> Text { json.parse(save).at("tricks").item(place).json() }
+
+test "a whole save is read as it was written, however it's laid out" (moves: List<Move>) {
+  memory = knowing(moves)
+  for save in [json.encode(memory), json.pretty(json.encode(memory))] {
+    expect json.encode(read_whole(save)) == json.encode(memory)
+  }
+}
+
+test "no change to one character of a move touches the rest of the save" {
+  set_time_limit(2m)
+  (place, scrawl) = (each(0..3), each("", "x", "7", "\"", ",", "[", "]", "\{", "}", "\\", "\n"))
+  memory = three_tricks()
+  (save, victim) = (json.encode(memory), memory.tricks.keys()[place])
+  entry = entry_of(save, place)
+  for at in 0..entry.size {
+    scrawled = save.replace(entry, entry[..at] + scrawl + entry[at + 1..])
+    salvaged = salvage(scrawled) else panic("{scrawled} wasn't read")
+    expect salvaged.lost == 3 - salvaged.memory.tricks.size
+    expect json.encode(without(salvaged.memory, [victim])) == json.encode(without(memory, [victim]))
+  }
+}
+
+test "each damaged move is counted, whichever they are and whatever is wrong with them" {
+  (from, to) = each(
+    (`"beats":`, `"beats":1.`),
+    (`"beats":`, `"beats":x`),
+    (`"lead":"`, `"lead":"x`),
+    (`"steps":`, `"steps":[],"were":`),
+    (`"cheers":`, `"cheers":-`),
+    (`"cheers":`, `"cheers":1,"cheers":`),
+    (`"beats":`, `"partnre":"fan","beats":`),
+    (`"cheers"`, `"cheerz"`),
+    (`"is_learned"`, `"is_lerned"`),
+    (`[{"steps"`, `{"steps"`),
+    (`e}]`, `e}`),
+  )
+  memory = three_tricks()
+  whole = json.encode(memory)
+  places = [0, 1, 2].filter(_ => each(true, false))
+  var save = whole
+  for place in places {
+    save = save.replace(entry_of(whole, place), entry_of(whole, place).replace(from, to))
+  }
+
+  expected = without(memory, places.map(place => memory.tricks.keys()[place]))
+  expect json.encode(salvage(save)?.memory) == json.encode(expected)
+  expect salvage(save)?.lost == places.size
+}
+
+test "a move that's been replaced outright, or that repeats an earlier one, is one lost" {
+  save = json.encode(three_tricks())
+  replacement = each("null", "x", "", "[]", entry_of(save, 0).replace(`"cheers":2`, `"cheers":9`))
+  expect salvage(save.replace(entry_of(save, 1), replacement))
+    == Salvage { memory: without(three_tricks(), [twirl_and_hop]), lost: 1 }
+}
+
+test "a field that a later version has added to a trick isn't damage" {
+  save = json.encode(three_tricks()).replace(`"cheers"`, `"mood":"sly","cheers"`)
+  expect read_whole(save) == three_tricks()
+}
+
+test "a save that's cut off, or is damaged outside its moves, can't be read" {
+  save = json.encode(three_tricks())
+  for size in 0..save.size { expect salvage(save[..size]) is none }
+  for (from, to) in [(`"visit":2`, `"visit":0`), ("tricks", "trickz"), ("1970", "x")] {
+    expect salvage(save.replace(from, to)) is none
+  }
+}
