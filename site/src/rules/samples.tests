@@ -13,6 +13,18 @@ pub const twirl_and_hop = Move {
   steps: [Step { lead: :twirl, beats: 2 }, Step { lead: :hop, partner: :quiver, beats: 1 }],
 }
 
+// The usual name of both of these is the Velvet Thunder Sunburst.
+pub const fans_then_hops = Move {
+  steps: [
+    Step { lead: :fan, partner: :stomp, beats: 4 },
+    Step { lead: :hop, partner: :ripple, beats: 4 },
+  ],
+}
+
+pub const fans_then_flaps = Move {
+  steps: [Step { lead: :fan, partner: :stomp, beats: 4 }, Step { lead: :flap, beats: 4 }],
+}
+
 pub fn knowing(moves: [Move]) -> Memory {
   var memory = Memory()
   for move in moves {

@@ -1,7 +1,8 @@
+import json
 import test_tabs { becomes_true, css, wait }
 import ../music/speaker { Speaker }
-import ../rules/samples { fanned_bows, stomps, twirl_and_hop }
-import ../visitor { Silence, applaud_a_move, arrive, arrive_knowing }
+import ../rules/samples { fanned_bows, fans_then_flaps, fans_then_hops, stomps, twirl_and_hop }
+import ../visitor { Silence, applaud_a_move, arrive, arrive_knowing, arrive_with, drum }
 
 with test_tabs, Speaker = Silence {}
 
@@ -102,4 +103,36 @@ test "asking for a move over and over bores the bird, until it has had a nap" {
   tab.click("Nap")
   wait(7s)
   expect not tab.is_visible("Bored of this for now")
+}
+
+// A save from before names were saved, in which these moves are being practiced.
+fn older_save(moves: [Move]) -> Text {
+  entries = moves.map(move => json.fill(`[?, {"cheers": 1, "is_learned": false}]`, move))
+  `{"tricks":[` + entries.join(",") + `],"visit":1}`
+}
+
+const first_twin = "Velvet Thunder Sunburst"
+const second_twin = "Velvet Thunder Sunburst No. 2"
+
+test "the later of two twins in an older save is No. 2, everywhere on the page" {
+  tab = arrive_with(older_save([fans_then_hops, fans_then_flaps]))
+  expect tab.texts(css(".trick h3")) == [second_twin, first_twin]
+  expect tab.texts(css(".steps"))[0] == "crest fans with stomps, then flaps"
+  tab.click("Ask for {second_twin}")
+  expect applaud_a_move(tab) == second_twin and tab.texts(css(".dancing h3")) == [second_twin]
+  expect tab.is_visible("Biscuit will remember that you liked the {second_twin}.")
+  drum(tab, 16)
+  tab.click("Nap")
+  wait(7s)
+  expect tab.has_text(css(".toast"), "learned the {second_twin} and the {first_twin}!")
+  tab.click("Forget {second_twin}")
+  expect tab.is_visible("Forget the {second_twin}?")
+}
+
+test "a twin keeps its name when the other is forgotten" {
+  tab = arrive_with(older_save([fans_then_hops, fans_then_flaps]))
+  tab.click("Forget {first_twin}")
+  tab.click(css("dialog .danger"))
+  tab.reload()
+  expect tab.texts(css(".trick h3")) == [second_twin]
 }
