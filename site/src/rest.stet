@@ -1,7 +1,6 @@
 // Makes moves stick after a nap or some time away, and tells the person which ones did.
 import widgets/toasts
 import ./rules/moves { Move }
-import ./rules/names { name_of }
 import ./rules/style { moves_before_wings }
 import ./saved
 
@@ -26,7 +25,7 @@ fn announce(learned: [Move]) {
   moves = if learned.size > 2 {
     "{learned.size} moves"
   } else {
-    learned.map(move => "the {name_of(move)}").join(" and ")
+    learned.map(move => "the {saved.memory.name_of(move)}").join(" and ")
   }
 
   toasts.show("{saved.name} learned {moves}!", kind: :success)

@@ -2,6 +2,7 @@
 // practices, and rest turns that into one that it has learned.
 import json { Json }
 import ./moves { Move }
+import ./names { usual_name }
 
 // A nap is only long enough for this many tricks to stick.
 pub const learned_in_a_nap = 2
@@ -21,9 +22,11 @@ pub type Memory {
   pub readonly visit: Count = 1,
   last_danced: Moment? = none,
 }
-  // These two also cover any method that's added later.
+  // These also cover any method that's added later.
   claim every pub method except [forget] { loses_nothing(old self, self) }
   claim every pub method except [applaud] { adds_no_applause(old self, self) }
+  claim every pub method { renames_nothing(old self, self) }
+  claim every pub method { has_twins(old self) or not has_twins(self) }
 
 pub Memory is Json { is_saved = true }
 
@@ -31,6 +34,7 @@ pub fn Memory.new() -> Memory { Memory {} }
 
 // This memory, but with the tricks that were read from a save. A repeated move is left out.
 pub fn Memory.with_tricks(self, entries: [(Move, Trick)]) -> Memory {
+  claim not has_twins(result)
   claim every move: Move {
     result.tricks.get(move) == entries.first_where(entry => entry.0 == move)?.1
   }
@@ -46,6 +50,8 @@ pub fn Memory.with_tricks(self, entries: [(Move, Trick)]) -> Memory {
 pub fn Memory.has_learned(self, move: Move) -> Bool { @tricks.get(move)?.is_learned else false }
 
 pub fn Memory.cheers_for(self, move: Move) -> Int { @tricks.get(move)?.cheers else 0 }
+
+pub fn Memory.name_of(self, move: Move) -> Text { usual_name(move) }
 
 pub fn Memory.repertoire(self) -> List<Move> { @tricks.keys().filter(move => @has_learned(move)) }
 
@@ -67,6 +73,21 @@ spec fn adds_no_applause(before: Memory, after: Memory) -> Bool {
   every move, trick in after.tricks { before.tricks.get(move)?.cheers == trick.cheers }
 }
 
+spec fn has_twins(memory: Memory) -> Bool {
+  any move, _ in memory.tricks {
+    any other, _ in memory.tricks {
+      move != other and memory.name_of(move) == memory.name_of(other)
+    }
+  }
+}
+
+// Every move that's still kept has the name that it had.
+spec fn renames_nothing(before: Memory, after: Memory) -> Bool {
+  every move, _ in before.tricks {
+    not after.tricks.has(move) or after.name_of(move) == before.name_of(move)
+  }
+}
+
 // These moves have just been learned, and no others have.
 spec fn teaches_only(moves: [Move], before: Memory, after: Memory) -> Bool {
   every move: Move {
@@ -80,6 +101,9 @@ pub fn Memory.applaud(edit self, move: Move) {
   claim every other: Move {
     other == move or @tricks.get(other) == (old @tricks).get(other)
   }
+
+  // An experiment is kept under the name that it went by.
+  claim @name_of(move) == old @name_of(move)
 
   // Applause alone teaches nothing.
   claim every other: Move { @has_learned(other) == old @has_learned(other) }

@@ -35,7 +35,7 @@ table words_for(gesture: Gesture) -> (Str, Str, Str) {
 }
 
 // Gives a name such as "Cheeky Royal Bow".
-pub fn name_of(move: Move) -> Text {
+pub fn usual_name(move: Move) -> Text {
   gestures = move.gestures()
   var mix = move.beats()
   for gesture in gestures { mix = (mix * 7 + Int(gesture)) % flourishes.size }

@@ -1,7 +1,6 @@
 // Says which move is being danced, and how far it has got.
 import ../rules/dance { Dance }
 import ../rules/moves { Move, groove }
-import ../rules/names { name_of }
 import ../saved
 
 pub view Billing(dance: Dance) {
@@ -18,7 +17,7 @@ pub view Billing(dance: Dance) {
           some(true) => "From the repertoire"
         }
       </small>
-      <strong>{name_of(dance.move)}</strong>
+      <strong>{saved.memory.name_of(dance.move)}</strong>
     }
     <BeatDots move={dance.move} lit={dance.beats_done() + 1}/>
   </div>

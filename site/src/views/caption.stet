@@ -1,7 +1,6 @@
 // One line under the bird, which says what's worth doing next.
 import ../jukebox
 import ../perch
-import ../rules/names { name_of }
 import ../saved
 
 live has_something_to_learn = not saved.memory.practicing().is_empty()
@@ -17,7 +16,7 @@ fn advice() -> Text {
   }
 
   if bird.spotlight is some(lit) {
-    move = name_of(lit.move)
+    move = saved.memory.name_of(lit.move)
     is_kept = saved.memory.tricks.has(lit.move)
     if lit.is_applauded and is_kept { return "{name} will remember that you liked the {move}." }
     if not lit.is_applauded and not is_kept { return "Like the {move}? Applaud to keep it." }

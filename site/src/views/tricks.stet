@@ -5,7 +5,7 @@ import ../perch
 import ../picture/cockatoo { Cockatoo }
 import ../picture/pose
 import ../rules/moves { Move }
-import ../rules/names { describe, name_of }
+import ../rules/names { describe }
 import ../saved
 import ./billing { BeatDots }
 
@@ -40,7 +40,7 @@ pub view Tricks() {
 }
 
 view Card(move: Move) {
-  live name = name_of(move)
+  live name = saved.memory.name_of(move)
 
   <li class="trick" class.dancing={@current_move == move}>
     <svg class="portrait" viewBox="-205 -385 410 410" aria-hidden="true">
@@ -86,7 +86,7 @@ action ask_to_forget(move: Move) {
 
   detail = "The move and its applause will be gone for good."
   if await dialog.confirm(
-    "Forget the {name_of(move)}?",
+    "Forget the {saved.memory.name_of(move)}?",
     detail: detail,
     accept: "Forget it",
     is_destructive: true,

@@ -84,7 +84,7 @@ test "a request is refused if the tune is too fast for it" {
   tab = arrive_knowing([twirl_and_hop])
   tab.click("Wattle Waltz")
   wait(5s)
-  tab.click("Ask for {name_of(twirl_and_hop)}")
+  tab.click("Ask for Bonza Pogo Twirl")
   expect tab.texts(css(".bubble")) == ["Too fast for it!"] and tab.count(css(".requested")) == 0
 }
 
