@@ -8,7 +8,6 @@ Tap rhythms for a cockatoo that finds the beat, invents moves, and develops a st
 
 ## Questions for the owner
 
-- **Should no two moves have the same name?** A name is worked out from the steps, and two cards typically share one by the 40th move that's kept. Their steps still differ, and each button acts on its own card. Unique names would have to be saved.
 - **Should the bird say so when it drops a request?** It does that silently if the music turns out to be too fast after it has agreed.
 
 ## How to play
@@ -18,6 +17,8 @@ Tap rhythms for a cockatoo that finds the beat, invents moves, and develops a st
 - **Let it nap,** once it has danced 16 beats, and the two most applauded new moves stick. A drum spoils the nap, after the first of its six seconds. Half an hour without dancing, timed to within 10 seconds, makes them all stick, and starts a new visit. With three moves learned, it finds its wings.
 - **Play a tune,** and it performs mostly from its repertoire. Move the tempo yourself, or leave that to the Sly DJ. If the tempo rises past what the body can do, a late move is stretched to land on the beat, so a four-beat move may take five. A tune waits while its tab is hidden, or the browser has suspended its audio.
 - **Ask for a move** from its card. The bird refuses if the music is too fast for it, or if it's bored, because that has been three of its last eight moves.
+
+A move's usual name is worked out from its steps. If a kept move already has that, it takes the first that's free of that name with " No. 2", " No. 3" and so on, and has it until it's forgotten. An experiment goes by the name that it would be kept under. A save that has no names, or gives two moves the same one, is named in the order in which its moves were kept.
 
 On a touch screen, only Applaud and Ask work while another finger is on a pad, apart from the pads themselves.
 
@@ -57,6 +58,10 @@ The proofs are about calls that return, and don't rule out a panic. Those about 
 **A move that can be read is never lost because another one is damaged.**
 - Proved: every move that was read from the save is kept, with its applause and whether it's learned. Of two entries for one move, that's the first.
 - Only tested: taking the save apart and reading each move, their order, the count of those lost, the notice, and keeping the old text aside. A save that's no longer JSON is taken apart by how the page spells it, so that doesn't work if it has also been laid out anew.
+
+**No two kept moves have the same name, and a kept move's name never changes.**
+- Proved: no two kept moves share a name, whatever the save says. No change to the memory renames a move that's still kept, and an experiment is kept under the name that it had just before. A move that was read from a save keeps its saved name, unless the save gives that to another move too.
+- Only tested: that a new name is the first free one, the order in which an older save is named, and that names are written to the save.
 
 What the page shows is only tested. The sounds are tested for level and pitch, but nobody has judged them by ear.
 

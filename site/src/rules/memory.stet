@@ -2,7 +2,7 @@
 // practices, and rest turns that into one that it has learned.
 import json { Json }
 import ./moves { Move }
-import ./names { usual_name }
+import ./names { first_free_name }
 
 // A nap is only long enough for this many tricks to stick.
 pub const learned_in_a_nap = 2
@@ -14,7 +14,8 @@ const highest_count = 999_999
 
 pub type Count = Int where 1 <= it <= highest_count
 
-pub data Trick { cheers: Count = 1, is_learned: Bool = false }
+// An older save has no names, and gets them as it's read.
+pub data Trick { name: Text = "", cheers: Count = 1, is_learned: Bool = false }
 pub Trick is Json
 
 pub type Memory {
@@ -22,26 +23,57 @@ pub type Memory {
   pub readonly visit: Count = 1,
   last_danced: Moment? = none,
 }
-  // These also cover any method that's added later.
+  // No two kept moves have the same name.
+  // allow(slow-guard): salvage.stet decodes a Memory with no tricks, and then adds them.
+  claim every move, trick in @tricks {
+    every other, rival in @tricks { move == other or trick.name != rival.name }
+  }
+  // These three also cover any method that's added later.
   claim every pub method except [forget] { loses_nothing(old self, self) }
   claim every pub method except [applaud] { adds_no_applause(old self, self) }
   claim every pub method { renames_nothing(old self, self) }
-  claim every pub method { has_twins(old self) or not has_twins(self) }
 
 pub Memory is Json { is_saved = true }
 
 pub fn Memory.new() -> Memory { Memory {} }
 
-// This memory, but with the tricks that were read from a save. A repeated move is left out.
+// This memory, but with the tricks that were read from a save. A repeated move is left out, and one
+// that has no name of its own gets one that nothing in the save has.
 pub fn Memory.with_tricks(self, entries: [(Move, Trick)]) -> Memory {
-  claim not has_twins(result)
   claim every move: Move {
-    result.tricks.get(move) == entries.first_where(entry => entry.0 == move)?.1
+    if entries.first_where(entry => entry.0 == move) is some((_, saved)) {
+      result.cheers_for(move) == saved.cheers and result.has_learned(move) == saved.is_learned
+    } else {
+      not result.tricks.has(move)
+    }
   }
 
-  var tricks = Map<Move, Trick>()
+  // A move keeps its saved name, unless the save gives that to another move too.
+  claim every move, trick in result.tricks {
+    entries.first_where(entry => entry.0 == move) is some((_, saved))
+      and (trick.name == saved.name
+        or saved.name == ""
+        or any (other, rival) in entries { other != move and rival.name == saved.name })
+  }
+
+  saved_names = Set.of(entries.map(entry => entry.1.name))
+  var tricks = Map<Move, Trick>(), given = Set<Text>()
   for (move, trick) in entries {
-    if not tricks.has(move) { tricks[move] = trick }
+    invariant every _, kept in tricks { given.has(kept.name) }
+    invariant every name in given {
+      not saved_names.has(name)
+        or any entry in entries { tricks.has(entry.0) and entry.1.name == name }
+    }
+
+    if tricks.has(move) { continue }
+    name = if trick.name != "" and not given.has(trick.name) {
+      trick.name
+    } else {
+      first_free_name(move, other => given.has(other) or saved_names.has(other))
+    }
+
+    given.add(name)
+    tricks[move] = Trick { ..trick, name }
   }
 
   Memory { ..self, tricks }
@@ -51,7 +83,13 @@ pub fn Memory.has_learned(self, move: Move) -> Bool { @tricks.get(move)?.is_lear
 
 pub fn Memory.cheers_for(self, move: Move) -> Int { @tricks.get(move)?.cheers else 0 }
 
-pub fn Memory.name_of(self, move: Move) -> Text { usual_name(move) }
+// A move that isn't kept goes by the name that it would be kept under.
+pub fn Memory.name_of(self, move: Move) -> Text {
+  claim if @tricks.get(move) is some(trick) { result == trick.name }
+
+  if @tricks.get(move) is some(trick) { return trick.name }
+  first_free_name(move, name => @tricks.any((_, trick) => trick.name == name))
+}
 
 pub fn Memory.repertoire(self) -> List<Move> { @tricks.keys().filter(move => @has_learned(move)) }
 
@@ -71,14 +109,6 @@ spec fn loses_nothing(before: Memory, after: Memory) -> Bool {
 // Every trick was there before, with just as much applause.
 spec fn adds_no_applause(before: Memory, after: Memory) -> Bool {
   every move, trick in after.tricks { before.tricks.get(move)?.cheers == trick.cheers }
-}
-
-spec fn has_twins(memory: Memory) -> Bool {
-  any move, _ in memory.tricks {
-    any other, _ in memory.tricks {
-      move != other and memory.name_of(move) == memory.name_of(other)
-    }
-  }
 }
 
 // Every move that's still kept has the name that it had.
@@ -111,7 +141,7 @@ pub fn Memory.applaud(edit self, move: Move) {
   if edit @tricks.get(move) is some(trick) {
     trick.cheers = one_more(trick.cheers)
   } else {
-    @tricks[move] = Trick {}
+    @tricks[move] = Trick { name: @name_of(move) }
   }
 }
 

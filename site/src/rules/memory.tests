@@ -1,4 +1,6 @@
-import ./samples { fanned_bows, stomps, twirl_and_hop }
+import ./moves { Step }
+import ./salvage { read_whole }
+import ./samples { fanned_bows, fans_then_flaps, fans_then_hops, stomps, twirl_and_hop }
 
 const noon = Moment.epoch() + 12h
 
@@ -47,16 +49,55 @@ test "a saved move that isn't a whole number of beats is refused" {
   expect json.try_decode<Memory>(saved.replace(`"beats":4`, "\"beats\":{beats}")) is none
 }
 
-const three_moves = [stomps, fanned_bows, twirl_and_hop]
+test "a move takes the first name that's free, and goes by it from before it's kept" {
+  sunburst = "Velvet Thunder Sunburst"
+  var memory = after_applauding([fans_then_hops])
+  expect memory.name_of(fans_then_flaps) == "{sunburst} No. 2"
+  memory.applaud(fans_then_flaps)
+  expect memory.name_of(third_sunburst) == "{sunburst} No. 3"
+  memory.forget(fans_then_hops)
+  memory = read_whole(json.encode(memory)) else panic("it should read back")
+  expect memory.name_of(third_sunburst) == sunburst
+  for move in [fans_then_hops, third_sunburst] { memory.applaud(move) }
+  expect memory.practicing().map(move => memory.name_of(move))
+    == ["{sunburst} No. 2", sunburst, "{sunburst} No. 3"]
+}
 
-type Sample = Int where 0 <= it < 3
+test "a move with no name of its own in a save doesn't take that of a later one" {
+  sunburst = "Velvet Thunder Sunburst"
+  memory = Memory().with_tricks([
+    (fans_then_hops, Trick {}),
+    (fans_then_flaps, Trick { name: sunburst }),
+    (third_sunburst, Trick { name: sunburst }),
+  ])
+  expect memory.practicing().map(move => memory.name_of(move))
+    == ["{sunburst} No. 2", sunburst, "{sunburst} No. 3"]
+}
+
+const third_sunburst = Move {
+  steps: [Step { lead: :fan, partner: :stomp, beats: 4 }, Step { lead: :fan, beats: 2 }],
+}
+
+const four_moves = [stomps, fans_then_hops, fans_then_flaps, third_sunburst]
+
+type Sample = Int where 0 <= it < 4
 type Minutes = Int where 0 <= it <= 40
 type Event = applaud(Sample) | applaud_all | forget(Sample) | nap | dance | leave_for(Minutes)
 
-data Card { move: Move, cheers: Int = 0, is_learned: Bool = false }
+data Card { move: Move, name: Text, cheers: Int = 0, is_learned: Bool = false }
+
+fn name_among(cards: [Card], move: Move) -> Text {
+  if cards.first_where(card => card.move == move) is some(card) { return card.name }
+  usual = if move == stomps { "Outback Stomp" } else { "Velvet Thunder Sunburst" }
+  names = ["", " No. 2", " No. 3"].map(number => usual + number)
+  names.first_where(name => cards.all(card => card.name != name)) else panic("three are enough")
+}
 
 fn applaud_card(edit cards: List<Card>, move: Move) {
-  if not cards.any(card => card.move == move) { cards.push(Card { move }) }
+  if not cards.any(card => card.move == move) {
+    cards.push(Card { move, name: name_among(cards, move) })
+  }
+
   for edit card in cards {
     if card.move == move { card.cheers += 1 }
   }
@@ -78,16 +119,16 @@ test "a memory agrees with a plain list of cards, though it's saved after every 
   for event in events {
     match event {
       :applaud(sample) => {
-        memory.applaud(three_moves[sample])
-        applaud_card(edit cards, three_moves[sample])
+        memory.applaud(four_moves[sample])
+        applaud_card(edit cards, four_moves[sample])
       }
-      :applaud_all => for move in three_moves {
+      :applaud_all => for move in four_moves {
         memory.applaud(move)
         applaud_card(edit cards, move)
       }
       :forget(sample) => {
-        memory.forget(three_moves[sample])
-        cards.retain(card => card.move != three_moves[sample])
+        memory.forget(four_moves[sample])
+        cards.retain(card => card.move != four_moves[sample])
       }
       :nap => {
         first = learn_best_card(edit cards)
@@ -112,7 +153,8 @@ test "a memory agrees with a plain list of cards, though it's saved after every 
       }
     }
 
-    memory = json.decode<Memory>(json.encode(memory))
+    memory = read_whole(json.encode(memory)) else panic("it should read back")
+    expect four_moves.all(move => memory.name_of(move) == name_among(cards, move))
     expect memory.visit == visit
     expect memory.repertoire() == cards.filter(card => card.is_learned).map(card => card.move)
     expect memory.practicing() == cards.filter(card => not card.is_learned).map(card => card.move)

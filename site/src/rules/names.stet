@@ -1,4 +1,4 @@
-// Words for moves. A name is worked out from the steps, so a move is always called the same thing.
+// Words for moves. A name is worked out from the steps, and numbered if another move has it.
 import ./body { Gesture }
 import ./moves { Move }
 
@@ -35,7 +35,7 @@ table words_for(gesture: Gesture) -> (Str, Str, Str) {
 }
 
 // Gives a name such as "Cheeky Royal Bow".
-pub fn usual_name(move: Move) -> Text {
+fn usual_name(move: Move) -> Text {
   gestures = move.gestures()
   var mix = move.beats()
   for gesture in gestures { mix = (mix * 7 + Int(gesture)) % flourishes.size }
@@ -43,6 +43,20 @@ pub fn usual_name(move: Move) -> Text {
   second = gestures.get(1) else return "{flourishes[mix]} {noun}"
   (adjective, _, _) = words_for(second)
   "{flourishes[mix]} {adjective} {noun}"
+}
+
+// Gives the usual name if that's free, or else the first that is of "… No. 2", "… No. 3" and so on.
+pub fn first_free_name(move: Move, is_taken: pure fn(Str) -> Bool) -> Text {
+  claim not is_taken(result)
+
+  usual = usual_name(move)
+  var name = usual, number = 1
+  while is_taken(name) {
+    number += 1
+    name = "{usual} No. {number}"
+  }
+
+  name
 }
 
 // Gives words such as "bows with crest fans, then hops".

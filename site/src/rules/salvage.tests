@@ -1,4 +1,4 @@
-import ./samples { fanned_bows, knowing, stomps, twirl_and_hop }
+import ./samples { fanned_bows, fans_then_flaps, fans_then_hops, knowing, stomps, twirl_and_hop }
 
 fn three_tricks() -> Memory {
   var memory = knowing([stomps, stomps, fanned_bows])
@@ -71,6 +71,11 @@ test "a move that's been replaced outright, or that repeats an earlier one, is o
   replacement = each("null", "x", "", "[]", entry_of(save, 0).replace(`"cheers":2`, `"cheers":9`))
   expect salvage(save.replace(entry_of(save, 1), replacement))
     == Salvage { memory: without(three_tricks(), [twirl_and_hop]), lost: 1 }
+}
+
+test "a twin keeps its name if the other is lost" {
+  save = json.encode(knowing([fans_then_hops, fans_then_flaps])).replace("ripple", "rip")
+  expect salvage(save)?.memory.name_of(fans_then_flaps) == "Velvet Thunder Sunburst No. 2"
 }
 
 test "a field that a later version has added to a trick isn't damage" {

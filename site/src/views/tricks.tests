@@ -136,3 +136,18 @@ test "a twin keeps its name when the other is forgotten" {
   tab.reload()
   expect tab.texts(css(".trick h3")) == [second_twin]
 }
+
+test "a forgotten twin that's applauded again takes the first name that's free" {
+  tab = arrive_with(older_save([fans_then_hops, fans_then_flaps]))
+  tab.click("Ask for {second_twin}")
+  drum(tab, 9)
+  for name in [second_twin, first_twin] {
+    expect tab.texts(css(".billing strong")) == [second_twin]
+    tab.click("Forget {name}")
+    tab.click(css("dialog .danger"))
+  }
+
+  expect tab.is_visible("Like the {first_twin}? Applaud to keep it.")
+  tab.click("Applaud")
+  expect tab.texts(css(".trick h3")) == [first_twin]
+}
