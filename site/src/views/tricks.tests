@@ -88,6 +88,38 @@ test "a request is refused if the tune is too fast for it" {
   expect tab.texts(css(".bubble")) == ["Too fast for it!"] and tab.count(css(".requested")) == 0
 }
 
+test "a request that turns out to be too fast is refused as its light goes out, and only then" {
+  set_time_limit(2m)
+  (tune, is_too_fast) = each(("Galah Galop", true), ("Billabong Boogie", false))
+  tab = arrive_knowing([twirl_and_hop])
+  tab.click("Ask for Bonza Pogo Twirl")
+  wait(2s)
+  tab.click(tune)
+  while tab.count(css(".requested")) == 1 {
+    expect tab.count(css(".bubble")) == 0
+    wait(100ms)
+  }
+
+  expect tab.texts(css(".bubble")) == if is_too_fast { ["Too fast for it!"] } else { [] }
+  expect tab.count(css(".dancing")) == if is_too_fast { 0 } else { 1 }
+  wait(2s)
+  for _ in 0..20 {
+    expect tab.count(css(".bubble")) == 0 and not (is_too_fast and tab.count(css(".dancing")) > 0)
+    wait(500ms)
+  }
+}
+
+test "the bird says nothing of a request for a move that has since been forgotten" {
+  tab = arrive_knowing([twirl_and_hop])
+  tab.click("Ask for Bonza Pogo Twirl")
+  tab.click("Forget Bonza Pogo Twirl")
+  tab.click(css("dialog .danger"))
+  wait(2s)
+  tab.click("Galah Galop")
+  while not tab.is_visible("Trying something new") { wait(100ms) }
+  expect tab.count(css(".bubble")) == 0
+}
+
 test "asking for a move over and over bores the bird, until it has had a nap" {
   tab = arrive_knowing([stomps])
   tab.click("Galah Galop")
