@@ -6,7 +6,7 @@ import ./music/synth { Note }
 import ./picture/pose { Pose }
 import ./rest
 import ./rules/bird { Bird }
-import ./rules/choice { Occasion }
+import ./rules/choice { Occasion, Refusal }
 import ./rules/moves { Move }
 import ./saved
 import ./speech
@@ -49,9 +49,15 @@ pub fn applaud() {
 
 pub fn ask_for(move: Move) {
   match @bird.ask_for(move) {
-    some(:too_fast) => speech.blurt(:too_fast)
-    some(:bored) => speech.blurt(:bored)
+    some(reason) => refuse(reason)
     none => if not @is_dancing and not @bird.is_napping() { speech.blurt(:needs_music) }
+  }
+}
+
+fn refuse(reason: Refusal) {
+  match reason {
+    :too_fast => speech.blurt(:too_fast)
+    :bored => speech.blurt(:bored)
   }
 }
 
@@ -96,6 +102,7 @@ fn advance(time: Int) {
   match @air.reach(edit @bird, time, saved.memory, occasion) {
     some(:rested) => rest.finish_nap()
     some(:woken) => speech.blurt(:woken)
+    some(:refused(reason)) => refuse(reason)
     none => {}
   }
 

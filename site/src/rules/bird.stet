@@ -23,7 +23,7 @@ const nap_ms = 6000
 const settling_ms = 1000
 
 // Something that has just happened, for the page to act on.
-pub type News = rested | woken
+pub type News = rested | woken | refused(Refusal)
 
 // The performance that applause would be taken for.
 pub data Spotlight { move: Move, started: Int, fades: Int, is_applauded: Bool }
@@ -91,6 +91,14 @@ pub fn Bird.advance(
     @request == old @request
   }
 
+  // No request for a kept move just vanishes: it's danced, or the bird says why not, there and
+  // then.
+  claim if old @request is some(move) and @request is none and memory.tricks.has(move) {
+    @dance is some(dance) and answers(move, dance, result, old @boredom)
+  } else {
+    result is not some(:refused(_))
+  }
+
   claim is_aimed(@spotlight, old @spotlight, @dance, @ear.now)
 
   // Only a whole nap rests the bird, and a sound that's played in its sleep ends that nap.
@@ -98,7 +106,7 @@ pub fn Bird.advance(
     result == outcome_of_nap(started, queued.filter(sound => sound.at <= now), @ear.now)
       and @nap_started == if result is none { some(started) } else { none }
   } else {
-    result is none and not @is_napping()
+    result != :rested and result != :woken and not @is_napping()
   }
 
   claim if result == :rested { @boredom.recent.is_empty() and not @is_sleepy() }
@@ -147,6 +155,12 @@ spec fn begins(dance: Dance, pulse: Pulse) -> Bool {
     and dance.started == dance.beat_start
     and dance.period == pulse.period
     and dance.move.fits(pulse.period)
+}
+
+spec fn answers(request: Move, dance: Dance, news: News?, boredom: Boredom) -> Bool {
+  if not request.fits(dance.period) { return news == :refused(:too_fast) }
+  if boredom.is_bored_of(request) { return news == :refused(:bored) }
+  dance.move == request and news is none
 }
 
 // The spotlight is on a move once people have had time to react, and otherwise stays where it was
