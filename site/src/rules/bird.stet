@@ -116,9 +116,9 @@ pub fn Bird.advance(
     return @keep_napping(started, queued.filter(sound => sound.at <= now))
   }
 
-  @keep_dancing(memory, occasion)
+  refused = @keep_dancing(memory, occasion)
   @aim_spotlight()
-  none
+  refused.map(reason => News.refused(reason))
 }
 
 // A page has stalled if it's 1.2 seconds late for the end of a beat.
@@ -260,7 +260,8 @@ fn Bird.aim_spotlight(edit self) {
   }
 }
 
-fn Bird.keep_dancing(edit self, memory: Memory, occasion: Occasion) {
+// Returns the reason, if it has just dropped a request.
+fn Bird.keep_dancing(edit self, memory: Memory, occasion: Occasion) -> Refusal? {
   proved require not @is_napping()
 
   // Unless it's carrying on with a move, it has begun one that fits the tempo that it now
@@ -273,15 +274,17 @@ fn Bird.keep_dancing(edit self, memory: Memory, occasion: Occasion) {
 
   pulse = @ear.pulse() else {
     @dance = none
-    return
+    return none
   }
 
   // A dance that a stalled page has left far behind isn't worth catching up on.
   if @dance is some(dance) and @ear.now - dance.beat_end < longest_period {
-    if @ear.now >= dance.beat_end { @finish_beat(dance, pulse, memory, occasion) }
+    if @ear.now >= dance.beat_end { return @finish_beat(dance, pulse, memory, occasion) }
   } else {
     @dance = Dance(groove(), pulse, pulse.beat_after(@ear.now) - pulse.period)
   }
+
+  none
 }
 
 spec fn carries_on(before: Dance?, after: Dance) -> Bool {
@@ -290,16 +293,32 @@ spec fn carries_on(before: Dance?, after: Dance) -> Bool {
     or (after.move == earlier.move and after.beats_done() == earlier.beats_done() + 1)
 }
 
-fn Bird.finish_beat(edit self, dance: Dance, pulse: Pulse, memory: Memory, occasion: Occasion) {
+fn Bird.finish_beat(
+  edit self,
+  dance: Dance,
+  pulse: Pulse,
+  memory: Memory,
+  occasion: Occasion,
+) -> Refusal? {
   proved require not @is_napping()
 
   @beats_since_rest += 1
   @dance = dance.after_beat(pulse)
-  if @dance is not none { return }
+  if @dance is not none { return none }
 
-  move = @move_after(dance.move, pulse.period, memory, occasion)
+  // The tempo may have changed since the request, or the move may have been forgotten.
+  request = if @request.take() is some(move) and memory.tricks.has(move) {
+    some(move)
+  } else {
+    none
+  }
+
+  refused = if request is some(move) { refusal(move, @boredom, pulse.period) } else { none }
+  granted = if refused is none { request } else { none }
+  move = granted else @move_after(dance.move, pulse.period, memory, occasion)
   if move != groove() { @boredom.note(move) }
   @dance = Dance(move, pulse, dance.beat_end)
+  refused
 }
 
 fn Bird.move_after(
@@ -311,11 +330,6 @@ fn Bird.move_after(
 ) -> Move {
   claim result.fits(period)
   claim result == groove() or not @boredom.is_bored_of(result)
-
-  // The tempo may have changed since the request, or the move may have been forgotten.
-  if @request.take() is some(move) and memory.tricks.has(move) {
-    if refusal(move, @boredom, period) is none { return move }
-  }
 
   // After a move that it isn't sure of, the bird keeps time and waits to hear what you thought.
   if finished != groove() and not memory.has_learned(finished) { return groove() }

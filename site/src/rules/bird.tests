@@ -113,6 +113,19 @@ test "a request made in silence is dropped if the music is too fast, or the move
   expect (bird.dance?.move == twirl_and_hop) == is_danced and bird.request is none
 }
 
+test "a request that's dropped for the tempo is refused once, as it's dropped" {
+  var bird = Bird(1), refusals = List<(Int, News)>()
+  expect bird.ask_for(twirl_and_hop) is none
+  for beat in 1..=20 {
+    at = 400 * beat
+    news = bird.advance([Sound { at, weight: 10 }], at, knowing([twirl_and_hop]), :jam)
+    if news is some(said) { refusals.push((beat, said)) }
+    expect (bird.request is none) == (beat >= 8)
+  }
+
+  expect refusals == [(8, News.refused(:too_fast))]
+}
+
 fn bored_of_stomps() -> Bird {
   var bird = Bird(1)
   drum(edit bird, 4)
