@@ -1,8 +1,10 @@
-import test_tabs { css, wait }
+import json
+import test_tabs { BrowserTab, css, wait }
 import ./music/speaker { Speaker }
 import ./music/synth { Note }
+import ./rules/memory { Memory }
 import ./rules/samples { fanned_bows, stomps, twirl_and_hop }
-import ./visitor { Silence, arrive, arrive_knowing, guess }
+import ./visitor { Silence, arrive, arrive_knowing, arrive_with, guess }
 
 with test_tabs, Speaker = Silence {}
 
@@ -118,7 +120,7 @@ test "over a tune, the bird spends most of its time on its repertoire" {
 }
 
 // These take `lag` to sound a note, and a phone call suspends them from one time until another.
-data Headphones { lag: Int = 0, call_starts: Int, call_ends: Int }
+data Headphones { lag: Int = 0, call_starts: Int = 0, call_ends: Int = 0 }
 
 fn Headphones.is_suspended(self, now: Int) -> Bool { @call_starts <= now < @call_ends }
 
@@ -175,4 +177,26 @@ test "the bird is never given a note for a time at which the speaker can't sound
   }
 
   expect notes_seen > 0
+}
+
+fn arrive_practicing() -> BrowserTab {
+  var memory = Memory()
+  memory.applaud(stomps)
+  arrive_with(json.encode(memory))
+}
+
+test "with a speaker that lags, a drum spoils a nap, but the tune that it stopped doesn't"
+    with Speaker = Headphones { lag: 1000 } {
+  is_drummed = each(false, true)
+  tab = arrive_practicing()
+  tab.click("Galah Galop")
+  wait(12s)
+  tab.click("Nap")
+  wait(3s)
+  expect tab.count(css(".snore")) == 3
+  if is_drummed { tab.press("f") }
+  wait(200ms)
+  expect tab.texts(css(".bubble")) == if is_drummed { ["I was asleep!"] } else { [] }
+  wait(3s)
+  expect tab.texts(css("#repertoire h3")) == if is_drummed { [] } else { ["Outback Stomp"] }
 }
