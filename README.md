@@ -10,7 +10,7 @@ Tap rhythms for a cockatoo that finds the beat, invents moves, and develops a st
 
 - **Drum** on the letter keys of any alphabet, or on the pads. Four even taps are enough, from 50 to 200 beats a minute. The bird lets go of the pulse after 2.6 seconds of silence, or if it keeps hearing fewer than four taps in five seconds, and then it stops at once, even in mid-beat. The strip under the stage shows what the bird heard, and where it expects the next beats.
 - **Applaud** with Space, to keep a move. Since Space is taken, Enter presses the button that has the focus. Applause counts once for each performance. It goes to the previous move for the first 0.6 seconds of a new one, and may come up to 5 seconds late.
-- **Let it nap,** once it has danced 16 beats, and the two most applauded new moves stick. A drum spoils the nap, after the first of its six seconds. Half an hour without dancing, timed to within 10 seconds, makes them all stick, and starts a new visit. With three moves learned, it finds its wings.
+- **Let it nap,** once it has danced 16 beats, and the two most applauded new moves stick. A drum that's struck in the nap, or a tune that's started in it, spoils it if it's heard after the first of its six seconds, even if Nap is pressed again. A tune that was stopped by the nap, or before it, never does, however much the speaker lags. Half an hour without dancing, timed to within 10 seconds, makes them all stick, and starts a new visit. With three moves learned, it finds its wings.
 - **Play a tune,** and it performs mostly from its repertoire. Move the tempo yourself, or leave that to the Sly DJ. If the tempo rises past what the body can do, a late move is stretched to land on the beat, so a four-beat move may take five. A tune waits while its tab is hidden, or the browser has suspended its audio.
 - **Ask for a move** from its card. The bird refuses if the music is too fast for it, or if it's bored, because that has been three of its last eight moves. If it has agreed, and the music then turns out to be too fast, it says so once, as it drops the request. It says nothing if the move has been forgotten, or if another has been asked for in its place.
 
@@ -46,9 +46,9 @@ The proofs are about calls that return, and don't rule out a panic. Those about 
 **Applause preserves, repetition bores, and rest makes things stick.**
 - Proved: applause goes to the latest move that there's been time to react to, and the bird takes it once for a performance. The page saves it for no other move. It adds one to that move's count, up to 999,999, changes no other move, and teaches nothing.
 - Proved: the bird never begins a move that has been three of its last eight since it rested, though it can always just keep time. When a move ends, it grants a waiting request, unless that's too fast, boring or forgotten. If it's too fast or boring, it reports that reason as it drops the request, and it reports none at any other time.
-- Proved: a nap rests the bird only if it runs its course, and any drum or note that reaches the bird after the first second ends it. A nap teaches the two most applauded of the moves being practiced, or all if there are fewer, and a full rest teaches every kept move. Each reports just the moves that it taught, and adds no applause.
+- Proved: a nap rests the bird only if it runs its course, and any drum or note that reaches the bird after the first second ends it, unless it was already on its way when the nap began. Such a sound never ends it. A nap teaches the two most applauded of the moves being practiced, or all if there are fewer, and a full rest teaches every kept move. Each reports just the moves that it taught, and adds no applause.
 - Proved: of the changes that the memory allows, only forgetting loses a move or its applause. That leaves the other moves alone, and the page asks first.
-- Only tested: that the page speaks a refusal, saves earned applause exactly once, teaches moves only after a whole nap or a rest, and forgets the move that it asked about.
+- Only tested: that the page speaks a refusal, saves earned applause exactly once, stops the tune for a nap, teaches moves only after a whole nap or a rest, and forgets the move that it asked about.
 - Only tested: the times and the 16 beats that "How to play" gives, which move wins a tie, the pull of applause on new inventions, and that a tune gets more of the repertoire than drums do. So are noticing a rest, saving, and that the page never replaces the whole memory, unless the save is damaged.
 
 **A move that can be read is never lost because another one is damaged.**

@@ -30,6 +30,9 @@ claim before Memory.applaud(_, move) {
 // The bird gets only the notes that the speaker got, and its clock never runs ahead of the page's.
 claim before Air.carry(_, note) { WebAudio.play(note: note) called }
 
+// No nap begins without the sounds that are already on their way being marked as leftovers.
+claim never uses Bird.lie_down except [Air.lay_down]
+
 claim before Bird.advance(_, _, now) {
   any Window.next_frame returned frame { now == perch.milliseconds(frame) }
 }

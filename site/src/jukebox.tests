@@ -201,27 +201,18 @@ test "with a speaker that lags, a drum spoils a nap, but the tune that it stoppe
   expect tab.texts(css("#repertoire h3")) == if is_drummed { [] } else { ["Outback Stomp"] }
 }
 
-table Lag        | ms: Int {
-  slight         | 0
-  long           | 1000
-  longer         | 3000
-  outlasts_a_nap | 7000
-}
-
 type Ending = by_the_nap | just_before_it | by_another_tune
-type Noise = nothing | drum | tune
+type Noise = nothing | drum | tune | tune_and_second_nap
 
-test "whatever the lag, a nap is spoiled just by what's begun in it" (
-  lag: Lag,
-  ending: Ending,
-  noise: Noise,
-  naps_again: Bool,
-) with Speaker = Headphones { lag: lag.ms } {
+test "whatever the lag, a nap is spoiled just by what's begun in it"
+    with Speaker = Headphones { lag: each(0, 1000, 3000, 7000) } {
   set_time_limit(2m)
+  (ending, noise) = (each(Ending.all), each(Noise.all))
+  lag = 1ms * (Speaker.earliest(0) else panic("there's no call"))
   tab = arrive_practicing()
   tab.set_frame_rate(4)
   tab.click("Galah Galop")
-  wait(8s + 1ms * lag.ms)
+  wait(8s + lag)
   if ending == :just_before_it { tab.click("Galah Galop") }
   if ending == :by_another_tune { tab.click("Wattle Waltz") }
   wait(250ms)
@@ -229,14 +220,14 @@ test "whatever the lag, a nap is spoiled just by what's begun in it" (
   wait(2250ms)
   expect tab.count(css(".snore")) == 3
   if noise == :drum { tab.press("f") }
-  if noise == :tune { tab.click("Gumnut Reggae") }
+  if noise is :tune | :tune_and_second_nap { tab.click("Gumnut Reggae") }
 
-  // By now the speaker has the tune's first notes, and a second press can't take them back.
-  if noise == :tune { wait(250ms) }
-  if naps_again and tab.count(css(".snore")) == 3 { tab.click("Nap") }
+  // By then the speaker has the tune's first notes, and a second press can't take them back.
+  wait(250ms)
+  if noise == :tune_and_second_nap and tab.count(css(".snore")) == 3 { tab.click("Nap") }
   wait(4s)
 
-  // With a long enough lag, the nap is over before a new tune can be heard.
-  is_spoiled = noise == :drum or (noise == :tune and lag != :outlasts_a_nap)
+  // With the longest lag, the nap is over before a new tune can be heard.
+  is_spoiled = noise == :drum or (noise != :nothing and lag < 7s)
   expect tab.count(css("#repertoire li")) == if is_spoiled { 0 } else { 1 }
 }

@@ -62,7 +62,7 @@ fn refuse(reason: Refusal) {
 }
 
 pub fn nap() {
-  if @bird.lie_down() { jukebox.stop() } else { speech.blurt(:wide_awake) }
+  if @air.lay_down(edit @bird) { jukebox.stop() } else { speech.blurt(:wide_awake) }
 }
 
 // A rest may end at any moment, since the page can be left open, or the computer put to sleep.

@@ -16,6 +16,26 @@ pub fn Air.carry(edit self, note: Note) {
   @queued.push(Sound { at: note.at, weight: note.voice.weight })
 }
 
+// Starts a nap, or returns false if the bird isn't sleepy. A speaker that lags may still have
+// seconds of a tune to play, which the bird will hear, but sleep through.
+pub fn Air.lay_down(edit self, edit bird: Bird) -> Bool {
+  claim result == (old bird).is_sleepy()
+  claim @queued
+    == if bird.is_napping() and not (old bird).is_napping() {
+      (old @queued).map(sound => Sound { ..sound, is_leftover: true })
+    } else {
+      old @queued
+    }
+
+  was_napping = bird.is_napping()
+  if not bird.lie_down() { return false }
+  if not was_napping {
+    @queued = @queued.map(sound => Sound { ..sound, is_leftover: true })
+  }
+
+  true
+}
+
 // Moves the bird on to `now`, with the sounds that have been played by then.
 pub fn Air.reach(
   edit self,

@@ -19,7 +19,7 @@ const beats_before_nap = 16
 
 const nap_ms = 6000
 
-// It sleeps through the last notes of whatever was playing as it settled down.
+// It sleeps through any sound for this long, as it settles down.
 const settling_ms = 1000
 
 // Something that has just happened, for the page to act on.
@@ -101,7 +101,7 @@ pub fn Bird.advance(
 
   claim is_aimed(@spotlight, old @spotlight, @dance, @ear.now)
 
-  // Only a whole nap rests the bird, and a sound that's played in its sleep ends that nap.
+  // Only a whole nap rests the bird, and a new sound that's played in its sleep ends that nap.
   claim if old @nap_started is some(started) {
     result == outcome_of_nap(started, queued.filter(sound => sound.at <= now), @ear.now)
       and @nap_started == if result is none { some(started) } else { none }
@@ -179,7 +179,11 @@ spec fn is_aimed(spotlight: Spotlight?, before: Spotlight?, dance: Dance?, now: 
 }
 
 spec fn outcome_of_nap(started: Int, played: [Sound], now: Int) -> News? {
-  if any sound in played { started + settling_ms < sound.at < started + nap_ms } { return :woken }
+  if any sound in played {
+    not sound.is_leftover and started + settling_ms < sound.at < started + nap_ms
+  } {
+    return :woken
+  }
 
   if now >= started + nap_ms { :rested } else { none }
 }
@@ -219,7 +223,8 @@ pub fn Bird.lie_down(edit self) -> Bool {
 
 // After a stall, the ear may already have forgotten some of the sounds that were just `played`.
 fn Bird.keep_napping(edit self, started: Int, played: [Sound]) -> News? {
-  is_disturbed = played.any(sound => settling_ms < sound.at - started < nap_ms)
+  is_disturbed =
+    played.any(sound => not sound.is_leftover and settling_ms < sound.at - started < nap_ms)
   if not is_disturbed and @ear.now < started + nap_ms { return none }
   @nap_started = none
   if is_disturbed { return :woken }
