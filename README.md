@@ -29,8 +29,8 @@ The proofs are about calls that return, and don't rule out a panic. Those about 
 **It predicts beats only from sounds already played.** A tune's notes are queued a quarter of a second early, and earlier if the speaker lags, so there's a future to peek at.
 - Proved of the whole page: each sound is queued for the bird with the time that the speaker was given, and the bird is only moved on to the time of a frame that has come.
 - Proved: nothing that's queued for later makes any difference to the bird, and a sound leaves the queue just as it's played. The ear makes up no sound, and shifts none in time. Silence can take its idea of the pulse away but never alter it, and until its fourth doubt in a row, a sound only adjusts that idea.
-- Only tested: that it finds the right pulse, how far an adjustment goes, how soon it follows a change, and when it lets a pulse go. So are the queuing of every note, the times of taps and frames, the sum that says when the speaker starts a note, and that a tune's notes are timed for when the speaker can sound them.
-- Nothing checks that the browser reports its lag truly. The bird still hears the notes that were already queued when the audio was suspended, and it hears a tap as it's made, however late the speaker is.
+- Only tested: that it finds the right pulse, how far an adjustment goes, how soon it follows a change, and when it lets a pulse go. So are the queuing of every note, the times of taps and frames, the sum that says when the speaker starts a note, and that a tune's notes are timed for when the speaker can sound them, given the lag and the state that the browser reports.
+- Nothing checks that the browser reports its lag truly, or the few lines that copy that report from it. The bird still hears the notes that were already queued when the audio was suspended, and it hears a tap as it's made, however late the speaker is.
 
 **It chooses moves that its body can finish at the estimated tempo.** The time that each gesture needs is given by the table in body.stet.
 - Proved: it starts only moves that fit its estimate at that moment. However the tempo then changes, the pace that's handed to the drawing leaves each swing its time, and fills the step with whole swings. That's the pace with the least strain, at the tempo for which the move was chosen.

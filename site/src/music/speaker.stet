@@ -12,16 +12,30 @@ pub port Speaker {
   earliest(now: Int) -> Int?
 }
 
+// What the browser says of its audio. It's a port so that a test can suspend that, or make it lag.
+pub port AudioReport {
+  // There's none if the browser has no Web Audio.
+  read() -> (AudioContextState, Reading)?
+}
+
 pub data WebAudio {}
 
 pub WebAudio is Speaker {
   fn play(self, note: Note) { start(note) }
 
   fn earliest(self, now: Int) -> Int? {
-    Rig { context, .. } = try woken_rig()
-    if context.state != :running { return none }
-    reading = read_clocks(context)
+    (state, reading) = try AudioReport.read()
+    if state != :running { return none }
     max(now, (1000.0 * (reading.page + reading.latency)).ceil().to_int_clamped())
+  }
+}
+
+pub data BrowserReport {}
+
+pub BrowserReport is AudioReport {
+  fn read(self) -> (AudioContextState, Reading)? {
+    Rig { context, .. } = try woken_rig()
+    (context.state, read_clocks(context))
   }
 }
 
