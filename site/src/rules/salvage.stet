@@ -34,7 +34,7 @@ fn parse(save: Str) -> Parts? {
 fn cut_up(save: Str) -> Parts? {
   (opening, closing) = (`{"tricks":[`, `],"visit":`)
   (moves, some(rest)) = (try save.strip_prefix(opening)).cut_last_text(closing) else return none
-  lines = ",{moves.replace("\n", " ")},"
+  lines = ",{moves.replace("\n", "\r")},"
     .replace(`[{"steps":`, "\n" + `[{"steps":`)
     .replace("true}]", "true}]\n")
     .replace("false}]", "false}]\n")
