@@ -128,6 +128,16 @@ test "a damaged save stays where it is until there's room to keep it aside" {
   expect tab.texts(css(".trick h3")) == ["Outback Stomp"]
 }
 
+test "forgetting the only move that could be read is saved, though it leaves a new bird" {
+  save = json.encode(knowing([stomps, fanned_bows])).replace(`"bow"`, `"vow"`)
+  tab = arrive_with(save)
+  tab.click("Forget Outback Stomp")
+  tab.click(css("dialog .danger"))
+  tab.reload()
+  expect tab.count(css(".trick")) == 0 and notices(tab).is_empty()
+  expect tab.stored(:local, "cockatoo.unread") == save
+}
+
 type Place = Int where 0 <= it < 3
 type Scrawl = Text where it.size <= 3
 
