@@ -38,11 +38,8 @@ pub fn note_dancing(now: Moment) { change(it => it.note_dancing(now)) }
 fn change<R: Owned>(make_change: pure fn(edit Memory) -> R) -> R {
   // This tab may not have heard of the save that it's about to change.
   check_for_damage()
-  rescued = @salvaged.take()
-  @slot.change(it => {
-    if rescued is some(readable) { it = readable }
-    make_change(edit it)
-  })
+  if @salvaged.take() is some(readable) { @slot.set(readable) }
+  @slot.change(make_change)
 }
 
 live other_tabs = storage.watch(key, on.outside_change: check_for_damage())
