@@ -14,13 +14,13 @@ Tap rhythms for a cockatoo that finds the beat, invents moves, and develops a st
 - **Play a tune,** and it performs mostly from its repertoire. Move the tempo yourself, or leave that to the Sly DJ. If the tempo rises past what the body can do, a late move is stretched to land on the beat, so a four-beat move may take five. A tune waits while its tab is hidden, or the browser has suspended its audio.
 - **Ask for a move** from its card. The bird refuses if the music is too fast for it, or if it's bored, because that has been three of its last eight moves. If it has agreed, and the music then turns out to be too fast, it says so once, as it drops the request. It says nothing if the move has been forgotten, or if another has been asked for in its place.
 
-A move's usual name is worked out from its steps. If a kept move already has that, it takes the first that's free of that name with " No. 2", " No. 3" and so on, and has it until it's forgotten. An experiment goes by the name that it would be kept under. A save that has no names, or gives two moves the same one, is named in the order in which its moves were kept.
+A move's usual name is worked out from its steps. If a kept move already has that, it takes the first that's free of that name with " No. 2", " No. 3" and so on, and has it until it's forgotten. An experiment goes by the name that it would be kept under. A move that was saved with no name, as in an older save, or with that of an earlier move, is named in that way as it's read, in the order in which the moves were kept.
 
 On a touch screen, only Applaud and Ask work while another finger is on a pad, apart from the pads themselves.
 
 The bird's name, moves and visits are saved in the browser. Its boredom and tiredness aren't. A browser that's killed can lose the last minute of saves, and if two tabs save within a few milliseconds, one change may be lost.
 
-If a save is damaged, only the moves that can't be read are left out, and none is repaired. A move that repeats an earlier one counts as damaged, and so does one with a misspelled field. A notice says how many were lost, and stays until it's dismissed. If the damage isn't within a move, as when a save is cut off, the notice says that it couldn't be read, and the page opens with a new bird. Either way, the next save keeps the old text under the key "cockatoo.unread", which nothing restores, and after that the notice doesn't return.
+If a save is damaged, only the moves that can't be read are left out, and none is repaired. A move that repeats an earlier one counts as damaged, and so does one with a misspelled field in its steps, applause or learning. Damage that leaves a move readable, such as a changed count, goes unnoticed. A notice says how many were lost, and stays until it's dismissed. If the damage isn't within a move, as when a save is cut off, the notice says that it couldn't be read, and the page opens with a new bird. Either way, the next save keeps the old text under the key "cockatoo.unread", which nothing restores, and after that the notice doesn't return.
 
 ## The rules that it keeps
 
