@@ -20,7 +20,7 @@ On a touch screen, only Applaud and Ask work while another finger is on a pad, a
 
 The bird's name, moves and visits are saved in the browser. Its boredom and tiredness aren't. A browser that's killed can lose the last minute of saves, and if two tabs save within a few milliseconds, one change may be lost.
 
-If a save is damaged, only the moves that can't be read are left out, and none is repaired. A move that repeats an earlier one counts as damaged, and so does one with a misspelled field in its steps, applause or learning. Damage that leaves a move readable, such as a changed count, goes unnoticed. A notice says how many were lost, and stays until it's dismissed. If the damage isn't within a move, as when a save is cut off, the notice says that it couldn't be read, and the page opens with a new bird. Either way, the next save keeps the old text under the key "cockatoo.unread", which nothing restores, and after that the notice doesn't return.
+If a save is damaged, only the moves that can't be read are left out, and none is repaired. A move that repeats an earlier one counts as damaged, and so does one with a misspelled field in its steps, applause or learning. A notice says how many moves were lost, and stays until it's dismissed. If the damage isn't within a move, as when a save is cut off, the notice says that it couldn't be read, and the page opens with a new bird. Either way, the next save keeps the old text under the key "cockatoo.unread", which nothing restores, and after that the notice doesn't return. Damage that leaves a move readable, such as a changed count, goes unnoticed.
 
 ## The rules that it keeps
 
