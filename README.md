@@ -8,15 +8,34 @@ Tap rhythms for a cockatoo that finds the beat, invents moves, and develops a st
 
 ## How to play
 
-- **Drum** on the letter keys of any alphabet, or on the pads. Four even taps are enough, from 50 to 200 beats a minute. The bird lets go of the pulse after 2.6 seconds of silence, or if it keeps hearing fewer than four taps in five seconds, and then it stops at once, even in mid-beat. The strip under the stage shows what the bird heard, and where it expects the next beats.
+- **Drum** on the letter keys of any alphabet, or on the pads. Four even taps are enough, from 50 to 200 beats a minute. The bird lets go of the pulse after 2.6 seconds of silence, or if it keeps hearing fewer than four taps in five seconds, and then it stops at once, even in mid-beat. The strip under the stage shows what the bird heard, and where it expects the next beats, with the ones marked. Beside that is each part's pace, including the wings' once it has found them.
+- **Drum a count** by striking the Boom on the first beat of each bar, the one, and other drums on the rest. Boom Tak is in 2, Boom Tak Tak is in 3, and Boom Tak Dum Tak is in 4, and the stage says which. **The bird knows a bar only by its Boom,** so no accent, melody or other drum gives it a count.
 - **Applaud** with Space, to keep a move. Since Space is taken, Enter presses the button that has the focus. Applause counts once for each performance. It goes to the previous move for the first 0.6 seconds of a new one, and may come up to 5 seconds late.
 - **Let it nap,** once it has danced 16 beats, and the two most applauded new moves stick. A drum that's struck in the nap, or a tune that's started in it, spoils it if it's heard after the first of its six seconds, even if Nap is pressed again. A tune that was stopped by the nap, or before it, never does, however much the speaker lags. Half an hour without dancing, timed to within 10 seconds, makes them all stick, and starts a new visit. With three moves learned, it finds its wings.
 - **Play a tune,** and it performs mostly from its repertoire. Move the tempo yourself, or leave that to the Sly DJ. If the tempo rises past what the body can do, a late move is stretched to land on the beat, so a four-beat move may take five. A tune waits while its tab is hidden, or the browser has suspended its audio.
 - **Ask for a move** from its card. The bird refuses if the music is too fast for it, or if it's bored, because that has been three of its last eight moves. If it has agreed, and the music then turns out to be too fast, it says so once, as it drops the request. It says nothing if the move has been forgotten, or if another has been asked for in its place.
 
-A move's usual name is worked out from its steps. If a kept move already has that, it takes the first that's free of that name with " No. 2", " No. 3" and so on, and has it until it's forgotten. An experiment goes by the name that it would be kept under. A move that was saved with no name, as in an older save, or with that of an earlier move, is named in that way as it's read, in the order in which the moves were kept.
-
 On a touch screen, only Applaud and Ask work while another finger is on a pad, apart from the pads themselves.
+
+### Counting
+
+- Only a Boom within a sixth of a beat of one of the bird's beats counts, even if another sound comes with it. Any other is ignored, and so are those from before it found the pulse. Two on the same beat count as one.
+- Three Booms in a row that are evenly spaced, 2, 3 or 4 beats apart, give it that count, and the latest is a one. While it has a count, it takes four to give it another, or to move the one.
+- It drops the count when two ones in a row have passed with no Boom on them, whatever came between. That's a sixth of a beat after the second. The Booms that it has heard still go toward a new count, so if the Boom just moves to another beat of the bar, it drops the count and then has it again by the third.
+- It drops both the count and those Booms when it loses the pulse, trades it for another, or lies down. The count isn't saved.
+- It counts the tunes by ear too, since their bass drum is the Boom. The Reggae and the Boogie are in 4, the Waltz in 3 and the Galop in 2.
+
+### Dancing to the count
+
+- Every move begins on a one, and until then the bird keeps time, for as few beats as that takes. Keeping time earns no applause, and has no part in boredom.
+- After a move that it hasn't learned, it keeps time for at least three beats, and on to the next one. With no count that pause is four beats, even if the count was lost partway through it.
+- A request begins on the first one at which no move is under way, even within that pause. Its light stays on until then, and that's when it's refused if it has become too fast or boring.
+- It invents only moves that last whole bars. In 3 their steps last 1, 2 or 3 beats, and otherwise 1, 2 or 4. A part may take all three beats of a step for one swing, which the strip calls waltz time.
+- Any kept move can be danced to any count, or to none, but it favors those that last whole bars. That doesn't change how often it invents.
+
+### Names and saves
+
+A move's usual name is worked out from its steps. If a kept move already has that, it takes the first that's free of that name with " No. 2", " No. 3" and so on, and has it until it's forgotten. An experiment goes by the name that it would be kept under. A move that was saved with no name, as in an older save, or with that of an earlier move, is named in that way as it's read, in the order in which the moves were kept.
 
 The bird's name, moves and visits are saved in the browser. Its boredom and tiredness aren't. A browser that's killed can lose the last minute of saves, and if two tabs save within a few milliseconds, one change may be lost.
 
