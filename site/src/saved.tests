@@ -46,6 +46,20 @@ fn notices(tab: BrowserTab) -> List<Text> {
   tab.texts(css(".toast[data-kind=warning]")).map(toast => toast.replace(" ×", ""))
 }
 
+test "a save from before the bird could count opens as it was, with no notice" {
+  tab = arrive_with(
+    `{"tricks":[[{"steps":[{"lead":"stomp","beats":4}]},`
+      + `{"name":"Outback Stomp No. 2","cheers":3,"is_learned":true}],`
+      + `[{"steps":[{"lead":"twirl","beats":2},`
+      + `{"lead":"hop","partner":"quiver","beats":1}]},`
+      + `{"name":"Bonza Pogo Twirl","cheers":2,"is_learned":false}]],"visit":4}`
+  )
+  expect tab.texts(css("#repertoire .trick")) == ["Outback Stomp No. 2 stomps 4 beats · ♥ 3"]
+  expect tab.texts(css("#practicing .trick"))
+    == ["Bonza Pogo Twirl twirls, then hops with crest quivers 3 beats · ♥ 2 · up to 133 bpm"]
+  expect tab.is_visible("Visit 4") and notices(tab).is_empty()
+}
+
 test "a damaged move is left out, and a notice says so until it's dismissed" {
   tab = arrive_with(damaged)
   expect tab.is_visible("Visit 4")

@@ -47,6 +47,7 @@ pub table Pace | half_beats: Int | label: Str {
   double       | 1               | "double time"
   single       | 2               | "on the beat"
   half         | 4               | "half time"
+  third        | 6               | "waltz time"
   quarter      | 8               | "quarter time"
 }
 

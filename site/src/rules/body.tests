@@ -20,16 +20,22 @@ test "a swing has to fit in the beats that it's given" {
   expect easiest_pace(:bow, 1, 519) is none
 }
 
+test "a swing may take all of a three-beat step, but not two beats of it, or three of four" {
+  expect easiest_pace(:twirl, 3, 300) == :third
+  expect easiest_pace(:bow, 3, 350) == :third
+  expect easiest_pace(:spread, 4, 400) == :quarter
+}
+
 test "each part idles with a gesture of its own" (part: Part) {
   expect idle_gesture(part).part == part
 }
 
 test "of the paces that it can manage, a part takes the nearest to its own speed" {
   gesture = Gesture.all[each(0..Gesture.all.size)]
-  beats = each(1, 2, 4)
+  beats = each(1, 2, 3, 4)
   for period in 300..=1200 by 10 {
-    lengths = [period / 2, period, 2 * period, 4 * period].filter(
-      length => gesture.quickest_ms <= length <= beats * period
+    lengths = [period / 2, period, 2 * period, 3 * period, 4 * period].filter(
+      length => gesture.quickest_ms <= length and (beats * period) % length == 0
     )
     chosen = easiest_pace(gesture, beats, period).map(pace => pace.half_beats * period / 2)
     expect (chosen is none) == lengths.is_empty()

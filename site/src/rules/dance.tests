@@ -56,24 +56,28 @@ test "through any changes of tempo, a part makes whole swings, evenly and never 
   while not move.fits(period) { period += 1 }
   var dance = Dance(move, Pulse { period, anchor: 0 }, 0)
   for step in move.steps {
-    var swings = 0.0
+    // Swings are counted in twelfths, since a float can't add up thirds exactly.
+    var twelfths = 0
     for _ in 0..step.beats {
       (start, length) = (dance.beat_start, dance.beat_end - dance.beat_start)
+      swings = F64(twelfths) / 12.0
       expect dance.swings_of(part, start) == swings
-      made = dance.swings_of(part, start + length) - swings
-      expect 0.0 < made * F64(step.gesture_of(part).quickest_ms) <= F64(length)
+      made = (12.0 * (dance.swings_of(part, start + length) - swings)).round().to_int_clamped()
+      expect 0 < made * step.gesture_of(part).quickest_ms <= 12 * length
       early = dance.swings_of(part, start + 100) - swings
-      expect (early - made * 100.0 / F64(length)).abs() < 0.0001
+      expect (early - F64(made) / 12.0 * 100.0 / F64(length)).abs() < 0.0001
 
       // The drawing looks a little ahead, and mustn't run on into a beat that isn't planned yet.
-      swings += made
-      expect dance.swings_of(part, start + length + 35) == swings
+      twelfths += made
+      for ahead in [0, 35] {
+        expect dance.swings_of(part, start + length + ahead) == F64(twelfths) / 12.0
+      }
 
       period = later.get(dance.beats_done()) else period
       dance = dance.after_beat(Pulse { period, anchor: 0 }) else dance
     }
 
-    expect swings == swings.round()
+    expect twelfths % 12 == 0
   }
 }
 

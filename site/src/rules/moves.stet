@@ -6,7 +6,7 @@ import ./pulse { Period, shortest_period }
 
 pub const most_steps = 3
 
-pub type Beats = Int where it == 1 or it == 2 or it == 4
+pub type Beats = Int where 1 <= it <= 4
 
 // The lead and its partner are danced at the same time. If both need one part, the lead gets it.
 pub data Step { lead: Gesture, partner: Gesture? = none, beats: Beats }

@@ -13,6 +13,9 @@ pub const twirl_and_hop = Move {
   steps: [Step { lead: :twirl, beats: 2 }, Step { lead: :hop, partner: :quiver, beats: 1 }],
 }
 
+// This just fits at the fastest tempo, as one twirl.
+pub const waltz_twirl = Move { steps: [Step { lead: :twirl, beats: 3 }] }
+
 // The usual name of both of these is the Velvet Thunder Sunburst.
 pub const fans_then_hops = Move {
   steps: [

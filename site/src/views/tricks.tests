@@ -1,7 +1,9 @@
 import json
 import test_tabs { becomes_true, css, wait }
 import ../music/speaker { Speaker }
-import ../rules/samples { fanned_bows, fans_then_flaps, fans_then_hops, stomps, twirl_and_hop }
+import ../rules/samples {
+  fanned_bows, fans_then_flaps, fans_then_hops, stomps, twirl_and_hop, waltz_twirl,
+}
 import ../visitor { Silence, applaud_a_move, arrive, arrive_knowing, arrive_with, drum }
 
 with test_tabs, Speaker = Silence {}
@@ -21,6 +23,15 @@ test "a card gives its move's steps, beats, applause and top tempo, newest first
   expect tab.texts(css(".steps")) == ["twirls, then hops with crest quivers", "stomps"]
   expect tab.texts(css(".facts")) == ["3 beats · ♥ 1 · up to 133 bpm", "4 beats · ♥ 2"]
   expect tab.count(css(".facts i")) == 7
+}
+
+test "a move with a three-beat step has a card like any other, which a reload keeps" {
+  tab = arrive_knowing([waltz_twirl])
+  cards = tab.texts(css("#repertoire .trick"))
+  expect cards == ["Sunday Twirl twirls 3 beats · ♥ 1"]
+  drum(tab, 6)
+  tab.reload()
+  expect tab.texts(css("#repertoire .trick")) == cards
 }
 
 test "a move is forgotten only if the person is sure" {
