@@ -11,9 +11,16 @@ pub type Air { queued: List<Sound> = [] }
 pub fn Air.new() -> Air { Air {} }
 
 pub fn Air.carry(edit self, note: Note) {
-  claim @queued == old @queued + [Sound { at: note.at, weight: note.voice.weight }]
+  claim @queued
+    == old @queued
+      + [Sound { at: note.at, weight: note.voice.weight, is_boom: note.voice == :kick }]
 
-  @queued.push(Sound { at: note.at, weight: note.voice.weight })
+  @queued.push(sound_of(note))
+}
+
+// All that the bird can tell of a note.
+pub fn sound_of(note: Note) -> Sound {
+  Sound { at: note.at, weight: note.voice.weight, is_boom: note.voice == :kick }
 }
 
 // Starts a nap, or returns false if the bird isn't sleepy. A speaker that lags may still have

@@ -1,9 +1,9 @@
 // Finds a pulse in some sounds, by laying many grids of beats over them and scoring each.
 import ./pulse { Period, Pulse, longest_period, shortest_period }
 
-// A kick drum has a weight of 10, and a hi-hat has 1. A leftover was already on its way when the
-// bird lay down for a nap.
-pub data Sound { at: Int, weight: Int, is_leftover: Bool = false }
+// A kick drum has a weight of 10, and a hi-hat has 1. The kick drum is the Boom. A leftover was
+// already on its way when the bird lay down for a nap.
+pub data Sound { at: Int, weight: Int, is_boom: Bool = false, is_leftover: Bool = false }
 
 // A sound this far from where it was expected gets about a third of the credit.
 const tolerance_ms = 48.0

@@ -2,8 +2,9 @@
 import random { Rng }
 import ./beat_finder { Sound }
 import ./choice { Boredom, Occasion, Refusal, choose, refusal }
+import ./counter { Counter }
 import ./dance { Dance }
-import ./ear { Ear }
+import ./ear { Belief, Ear }
 import ./memory { Memory }
 import ./moves { Move, groove }
 import ./pulse { Period, Pulse, longest_period }
@@ -42,7 +43,7 @@ pub type Bird {
   claim @nap_started is none or (@dance is none and @spotlight is none)
   // A request or applause can't interrupt a dance, and only `advance` tells the ear anything.
   claim every pub method except [advance, lie_down] { @dance == old @dance }
-  claim every method except [advance] { @ear == old @ear }
+  claim every method except [advance, lie_down] { @ear == old @ear }
   // Nor can either of them cure boredom, or a request move the spotlight.
   claim every pub method except [advance, refresh] { @boredom == old @boredom }
   claim every pub method except [advance, lie_down, take_applause] { @spotlight == old @spotlight }
@@ -214,10 +215,18 @@ pub fn Bird.lie_down(edit self) -> Bool {
   claim if result { @is_napping() } else { identical(self, old self) }
   claim if result and not old @is_napping() { @nap_started == @ear.now }
 
+  // It drops the count, and its ear is otherwise as it was.
+  claim @ear.now == old @ear.now and @ear.sounds == old @ear.sounds
+  claim if result {
+    @ear.bar() is none
+      and @ear.belief == (old @ear.belief).map(belief => Belief { ..belief, counter: Counter() })
+  }
+
   if not @is_sleepy() { return false }
   @nap_started = @nap_started else @ear.now
   @dance = none
   @spotlight = none
+  @ear.drop_count()
   true
 }
 

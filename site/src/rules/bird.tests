@@ -1,4 +1,4 @@
-import ./samples { knowing, stomps, twirl_and_hop }
+import ./samples { knowing, stomps, stroke, twirl_and_hop }
 
 // Drums this many beats, and lets the bird act at each.
 fn drum(edit bird: Bird, beats: Int, period: Int = 500, memory: Memory = Memory()) {
@@ -186,4 +186,24 @@ test "a drum spoils a nap even if the next frame is long in coming" {
   start = bird.ear.now
   tap = Sound { at: start + 2000, weight: 10 }
   expect bird.advance([tap], start + 10_000, Memory(), :jam) == :woken
+}
+
+// Drums a rhythm at 120 beats a minute, and lets the bird act at each stroke.
+fn play(edit bird: Bird, rhythm: Str, memory: Memory = Memory()) {
+  for letter in rhythm.bytes {
+    at = bird.ear.now + 500
+    bird.advance([stroke(letter, at)], at, memory, :jam)
+  }
+}
+
+test "the bird drops the count as it lies down, and needs three new Booms to find it again" {
+  var bird = Bird(1)
+  play(edit bird, "BTT".repeat(5))
+  expect not bird.lie_down() and bird.ear.bar() == 3
+  play(edit bird, "BTT".repeat(3))
+  expect bird.lie_down() and bird.ear.bar() is none
+  play(edit bird, "BTTBTT")
+  expect not bird.is_napping() and bird.ear.bar() is none
+  play(edit bird, "B")
+  expect bird.ear.bar() == 3
 }

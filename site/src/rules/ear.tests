@@ -1,5 +1,6 @@
 import random
 import ./pulse { Period }
+import ./samples { stroke }
 
 // Plays one drum after each gap.
 fn drum(edit ear: Ear, gaps: [Int]) {
@@ -120,4 +121,118 @@ test "whatever steady tapping comes next, the bird ends up in time with it or st
 
     drum(edit ear, [gap])
   }
+}
+
+// Plays a stroke on each beat at 120 beats a minute, and gives the count after each. A dot is none.
+fn play(edit ear: Ear, rhythm: Str) -> Text {
+  var counts = ""
+  for letter in rhythm.bytes {
+    at = (ear.now / 500 + 1) * 500
+    ear.listen([stroke(letter, at)], at)
+    counts.add(ear.bar().map(bar => "{bar}") else ".")
+  }
+
+  counts
+}
+
+// The next beat is a one.
+fn counting_four() -> Ear {
+  var ear = Ear()
+  expect play(edit ear, "BTDT".repeat(5)).ends_with("4444")
+  ear
+}
+
+test "the Booms that come with a pulse give the count, and other rhythms give none" {
+  (rhythm, counts) = each(
+    ("BT".repeat(6), "........2222"),
+    ("BTT".repeat(5), ".........333333"),
+    ("BTDT".repeat(4), "............4444"),
+    ("D".repeat(30), ".".repeat(30)),
+    ("B".repeat(30), ".".repeat(30)),
+    ("BTTTT".repeat(6), ".".repeat(30)),
+  )
+  var ear = Ear()
+  expect play(edit ear, rhythm) == counts and ear.pulse()?.period == 500
+}
+
+test "one odd bar leaves the count and the one as they were" {
+  var ear = counting_four()
+  expect play(edit ear, each("BTBT", "DTDT") + "BTDTBTDT") == "4".repeat(12)
+  expect [1, 2, 3, 4].map(beats => ear.beats_to_one(ear.now + 500 * beats)) == [0, 3, 2, 1]
+}
+
+test "the count goes once a Boom would be too late for a second one, but the pulse stays" {
+  var ear = counting_four()
+  expect play(edit ear, "DTDTD") == "44444"
+  ear.listen([], ear.now + 83)
+  expect ear.bar() == 4
+  ear.listen([], ear.now + 1)
+  expect ear.bar() is none and play(edit ear, "TDT") == "..." and ear.pulse()?.period == 500
+}
+
+test "a new pattern has its count by its fourth Boom" {
+  (rhythm, counts) = each(("BTTBTTBTTB", "4444444443"), ("BTBTBTB", "4444442"))
+  var ear = counting_four()
+  expect play(edit ear, rhythm) == counts and ear.beats_to_one(ear.now) == 0
+}
+
+test "a Boom counts only within a sixth of a beat, whether or not another sound comes with it" {
+  (late, counts) = each((-84, false), (-83, true), (0, true), (20, true), (83, true), (84, false))
+  var ear = counting_four()
+  _ = play(edit ear, "DTDT")
+  one = ear.now + 500
+  others: List<Sound> = each([], [stroke('T', one)])
+  ear.listen(others + [stroke('B', one + late)], one + 200)
+  expect (ear.bar() == 4) == counts
+}
+
+test "a Boom between the beats doesn't break a run" {
+  var ear = after_drumming([500], 8)
+  for _ in 0..2 {
+    _ = play(edit ear, "BT")
+    ear.listen([stroke('B', ear.now + 250)], ear.now + 250)
+    _ = play(edit ear, "T")
+  }
+
+  expect play(edit ear, "B") == "3"
+}
+
+test "a Boom that's queued isn't counted until it's played" {
+  var ear = Ear()
+  _ = play(edit ear, "BTTBTTBTT")
+  ear.listen([stroke('B', 5000)], 4999)
+  expect ear.bar() is none
+  ear.listen([stroke('B', 5000)], 5000)
+  expect ear.bar() == 3
+}
+
+test "the count follows a hand that's unsteady, and speeds up" {
+  rhythm = each("BT", "BTT", "BTDT")
+  var rng = random.new(each(0..4)), ear = Ear(), due = 0
+  for beat in 0..80 {
+    due += 600 - 2 * beat
+    at = due + rng.between(-25, 25)
+    ear.listen([stroke(rhythm[beat % rhythm.size], at)], at)
+    if beat >= 4 * rhythm.size {
+      expect ear.beats_to_one(at) == (-beat).floor_mod(rhythm.size)
+    }
+  }
+}
+
+test "the count and its Booms go with the pulse, whether that's lost or traded" {
+  var ear = counting_four()
+  if each(true, false) {
+    ear.listen([], ear.now + patience_ms + 1)
+  } else {
+    // With five strokes in the time of four, every one still has its Boom.
+    var beat = 0
+    while (ear.pulse()?.period else 0) > 450 {
+      expect ear.bar() == 4
+      at = ear.now + if beat == 0 { 500 } else { 400 }
+      ear.listen([stroke("BTTTT"[beat % 5], at)], at)
+      beat += 1
+    }
+  }
+
+  expect ear.bar() is none and (ear.belief?.counter.booms.size else 0) <= 1
 }

@@ -22,6 +22,13 @@ pub fn Pulse.beat_after(self, time: Int) -> Int {
   @anchor + ((time - @anchor).floor_div(@period) + 1) * @period
 }
 
+// How many beats after the anchor is the one that's nearest to `time`.
+pub fn Pulse.beats_to(self, time: Int) -> Int {
+  claim 2 * (time - (@anchor + result * @period)).abs() <= @period
+
+  (time - @anchor + @period / 2).floor_div(@period)
+}
+
 expect Pulse { period: 500, anchor: 1100 }.beat_after(1600) == 2100
 expect Pulse { period: 500, anchor: 1100 }.beat_after(0) == 100
 expect Pulse { period: 353, anchor: 0 }.beats_a_minute() == 170

@@ -1,4 +1,5 @@
-// Moves that the tests share.
+// Moves and sounds that the tests share.
+import ./beat_finder { Sound }
 import ./memory { Memory }
 import ./moves { Move, Step }
 
@@ -36,4 +37,9 @@ pub fn knowing(moves: [Move]) -> Memory {
   }
 
   memory
+}
+
+// In a rhythm, B is the Boom, D the Dum and T the Tak.
+pub fn stroke(drum: u8, at: Int) -> Sound {
+  Sound { at, weight: if drum == 'D' { 9 } else { 10 }, is_boom: drum == 'B' }
 }
