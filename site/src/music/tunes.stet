@@ -1,6 +1,6 @@
 // The jukebox's tunes. In a score, each word lasts half a beat. It's a note such as C4 or F#3, a
 // chord such as C4+E4, an x for a drum, or a dot for a rest. Bar lines are only for the reader, and
-// each line repeats when it runs out.
+// each line repeats when it runs out. The bird counts by the kick, so that's kept for the one.
 import ./synth { Voice }
 
 pub table Tune | title: Str         | tempo: Int {
@@ -23,7 +23,8 @@ pub fn Tune.score(self) -> [Line] {
 }
 
 const reggae: List<Line> = [
-  line(:kick, "x . x . x . x ."),
+  line(:kick, "x . . . . . . ."),
+  line(:tom, ". . x . x . x ."),
   line(:block, ". . x . . . x ."),
   line(:hat, ". x"),
   line(:organ, """
@@ -37,7 +38,8 @@ const reggae: List<Line> = [
 ]
 
 const boogie: List<Line> = [
-  line(:kick, "x . . ."),
+  line(:kick, "x . . . . . . ."),
+  line(:tom, ". . . . x . . ."),
   line(:snare, ". . x ."),
   line(:hat, "x"),
   line(:bass, """
