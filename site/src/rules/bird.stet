@@ -15,6 +15,11 @@ const reaction_ms = 600
 // Applause still counts for this long after a move is over.
 const afterglow_ms = 5000
 
+// After a move that it hasn't learned, the bird keeps time and waits to hear what you thought. With
+// a count, it waits for at least the shorter time, and then for a one.
+const pause_beats = 4
+const counted_pause_beats = 3
+
 // The bird will only nap once it has danced this many beats.
 const beats_before_nap = 16
 
@@ -35,6 +40,8 @@ pub type Bird {
   pub readonly boredom: Boredom = Boredom(),
   pub readonly spotlight: Spotlight? = none,
   pub readonly request: Move? = none,
+  // How long it has kept time since its latest move, if that's one that it hasn't learned.
+  beats_paused: Size? = none,
   beats_since_rest: Int = 0,
   nap_started: Int? = none,
   rng: Rng,
@@ -47,6 +54,7 @@ pub type Bird {
   // Nor can either of them cure boredom, or a request move the spotlight.
   claim every pub method except [advance, refresh] { @boredom == old @boredom }
   claim every pub method except [advance, lie_down, take_applause] { @spotlight == old @spotlight }
+  claim every pub method except [advance] { @beats_paused == old @beats_paused }
 
 pub fn Bird.new(seed: Int) -> Bird { Bird { rng: random.new(seed) } }
 
@@ -64,7 +72,11 @@ pub fn Bird.advance(
   // So long as it has a pulse, only a stalled page makes it drop a move.
   claim if @dance is some(dance) and @ear.pulse() is some(pulse) {
     if old @dance is some(earlier) and is_under_way(earlier, @ear.now) {
-      if @ear.now < earlier.beat_end { dance == earlier } else { follows(earlier, dance, pulse) }
+      if @ear.now < earlier.beat_end {
+        dance == earlier
+      } else {
+        follows(earlier, dance, pulse, @ear)
+      }
     } else {
       joins_in(dance, pulse, @ear.now)
     }
@@ -75,15 +87,34 @@ pub fn Bird.advance(
     dance.beats_done() + 1 < dance.move.beats() or pulse.has_beat_at(dance.beat_end)
   }
 
+  // While it has a count, it begins a move only on a beat that it takes for a one.
+  claim if newly_begun(old @dance, @dance) is some(dance) and not dance.move.is_groove() {
+    @ear.bar() is none or @ear.beats_to_one(dance.started) == 0
+  }
+
+  // Only a request cuts short the pause after a move that it hasn't learned.
+  claim if newly_begun(old @dance, @dance) is some(dance) and not dance.move.is_groove() {
+    dance.move == old @request or is_pause_over(@beats_paused, @ear)
+  }
+
+  claim if @dance is not none and old @dance is some(earlier) and is_beat_over(earlier, @ear.now) {
+    is_tallied(@beats_paused, old @beats_paused, earlier.move, memory)
+  } else {
+    @beats_paused == old @beats_paused
+  }
+
   // Each move that it begins is counted once, and isn't one that it was bored of.
-  claim if newly_begun(old @dance, @dance) is some(dance) and dance.move != groove() {
+  claim if newly_begun(old @dance, @dance) is some(dance) and not dance.move.is_groove() {
     not (old @boredom).is_bored_of(dance.move) and @boredom.has_noted(dance.move, old @boredom)
   } else {
     result == :rested or @boredom == old @boredom
   }
 
-  // A request waits for the move to end, and is then granted unless there's a reason to refuse it.
-  claim if newly_begun(old @dance, @dance) is some(dance) and is_under_way(old @dance, @ear.now) {
+  // A request waits for the move to end, and for a one if there's a count. It's then granted unless
+  // there's a reason to refuse it.
+  claim if newly_begun(old @dance, @dance) is some(dance)
+      and is_under_way(old @dance, @ear.now)
+      and (@ear.bar() is none or @ear.beats_to_one(dance.started) == 0) {
     @request is none
       and if old @request is some(move) and memory.tricks.has(move) {
         dance.move == move or not move.fits(dance.period) or (old @boredom).is_bored_of(move)
@@ -127,14 +158,41 @@ spec fn is_under_way(dance: Dance?, now: Int) -> Bool {
   dance is some(current) and now < current.beat_end + 1200
 }
 
+spec fn is_beat_over(dance: Dance, now: Int) -> Bool {
+  is_under_way(dance, now) and now >= dance.beat_end
+}
+
+spec fn is_pause_over(beats_paused: Size?, ear: Ear) -> Bool {
+  beats = beats_paused else return true
+  beats >= if ear.bar() is none { 4 } else { 3 }
+}
+
+// Each beat of keeping time adds to a pause, and a move that isn't learned starts a new one.
+spec fn is_tallied(beats_paused: Size?, before: Size?, danced: Move, memory: Memory) -> Bool {
+  if not danced.is_groove() {
+    return if memory.has_learned(danced) { beats_paused is none } else { beats_paused == 0 }
+  }
+
+  if before is some(beats) {
+    beats_paused is some(more) and more == beats + 1
+  } else {
+    beats_paused is none
+  }
+}
+
 spec fn newly_begun(before: Dance?, after: Dance?) -> Dance? {
   if after != before and after?.beats_done() == 0 { after } else { none }
 }
 
 // One beat follows another with no gap. It's the same move's next, unless that move has no more.
-spec fn follows(earlier: Dance, dance: Dance, pulse: Pulse) -> Bool {
+// The count makes no difference to a real move, but keeping time always ends at a one.
+spec fn follows(earlier: Dance, dance: Dance, pulse: Pulse, ear: Ear) -> Bool {
   if dance.beat_start != earlier.beat_end or not dance.keeps_time_with(pulse) { return false }
   if earlier.beats_done() + 1 == earlier.move.beats() { return begins(dance, pulse) }
+  if earlier.move.is_groove() and ear.beats_to_one(earlier.beat_end) == 0 {
+    return begins(dance, pulse)
+  }
+
   dance.move == earlier.move
     and dance.beats_done() == earlier.beats_done() + 1
     and dance.started == earlier.started
@@ -167,7 +225,9 @@ spec fn answers(request: Move, dance: Dance, news: News?, boredom: Boredom) -> B
 // The spotlight is on a move once people have had time to react, and otherwise stays where it was
 // until it fades. A performance that has been applauded stays so, and can't earn applause again.
 spec fn is_aimed(spotlight: Spotlight?, before: Spotlight?, dance: Dance?, now: Int) -> Bool {
-  if dance is some(current) and current.move != groove() and now >= current.started + reaction_ms {
+  if dance is some(current)
+      and not current.move.is_groove()
+      and now >= current.started + reaction_ms {
     lit = spotlight else return false
     was_applauded = before?.started == current.started and before?.is_applauded == true
     return lit.move == current.move
@@ -261,7 +321,7 @@ pub fn Bird.take_applause(edit self) -> Move? {
 
 fn Bird.aim_spotlight(edit self) {
   now = @ear.now
-  if @dance is some(dance) and dance.move != groove() and now - dance.started >= reaction_ms {
+  if @dance is some(dance) and not dance.move.is_groove() and now - dance.started >= reaction_ms {
     is_applauded = @spotlight is some(lit) and lit.started == dance.started and lit.is_applauded
     @spotlight = Spotlight {
       move: dance.move,
@@ -317,8 +377,23 @@ fn Bird.finish_beat(
   proved require not @is_napping()
 
   @beats_since_rest += 1
-  @dance = dance.after_beat(pulse)
+  @beats_paused = if dance.move.is_groove() {
+    @beats_paused.map(beats => beats + 1)
+  } else if memory.has_learned(dance.move) {
+    none
+  } else {
+    0
+  }
+
+  // Keeping time ends at a one, even if the count has changed since it began.
+  beats_to_one = @ear.beats_to_one(dance.beat_end)
+  @dance = if dance.move.is_groove() and beats_to_one == 0 { none } else { dance.after_beat(pulse) }
   if @dance is not none { return none }
+
+  if beats_to_one is some(beats) and beats > 0 {
+    @dance = Dance(groove(beats: beats), pulse, dance.beat_end)
+    return none
+  }
 
   // The tempo may have changed since the request, or the move may have been forgotten.
   request = if @request.take() is some(move) and memory.tricks.has(move) {
@@ -329,23 +404,25 @@ fn Bird.finish_beat(
 
   refused = if request is some(move) { refusal(move, @boredom, pulse.period) } else { none }
   granted = if refused is none { request } else { none }
-  move = granted else @move_after(dance.move, pulse.period, memory, occasion)
-  if move != groove() { @boredom.note(move) }
+  move = granted else @next_move(pulse.period, memory, occasion)
+  if not move.is_groove() { @boredom.note(move) }
   @dance = Dance(move, pulse, dance.beat_end)
   refused
 }
 
-fn Bird.move_after(
-  edit self,
-  finished: Move,
-  period: Period,
-  memory: Memory,
-  occasion: Occasion,
-) -> Move {
+fn Bird.next_move(edit self, period: Period, memory: Memory, occasion: Occasion) -> Move {
   claim result.fits(period)
-  claim result == groove() or not @boredom.is_bored_of(result)
+  claim result.is_groove() or not @boredom.is_bored_of(result)
 
-  // After a move that it isn't sure of, the bird keeps time and waits to hear what you thought.
-  if finished != groove() and not memory.has_learned(finished) { return groove() }
+  // It waits for no longer than the pause.
+  claim choose.calls.size == if is_pause_over(@beats_paused, @ear) { 1 } else { 0 }
+
+  if @beats_paused is some(paused) {
+    match @ear.bar() {
+      some(bar) => if paused < counted_pause_beats { return groove(beats: bar) }
+      none => if paused < pause_beats { return groove(beats: pause_beats - paused) }
+    }
+  }
+
   choose(memory, @boredom, occasion, period, edit @rng)
 }

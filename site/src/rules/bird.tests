@@ -1,4 +1,4 @@
-import ./samples { knowing, stomps, stroke, twirl_and_hop }
+import ./samples { knowing, fans_then_hops, stomps, stroke, twirl_and_hop }
 
 // Drums this many beats, and lets the bird act at each.
 fn drum(edit bird: Bird, beats: Int, period: Int = 500, memory: Memory = Memory()) {
@@ -206,4 +206,165 @@ test "the bird drops the count as it lies down, and needs three new Booms to fin
   expect not bird.is_napping() and bird.ear.bar() is none
   play(edit bird, "B")
   expect bird.ear.bar() == 3
+}
+
+// Drums a rhythm, and gives a letter for what the bird does from each stroke: S for stomps, W for
+// the twirl and hop, M for any other move, and a dot for keeping time. A move's later beats are
+// dashes.
+fn watch(edit bird: Bird, rhythm: Str, memory: Memory = Memory()) -> Text {
+  var seen = ""
+  for beat in 0..rhythm.size {
+    play(edit bird, rhythm[beat..beat + 1], memory: memory)
+    dance = bird.dance else panic("it should be dancing")
+    seen.add(match dance.move {
+      _ if dance.move.is_groove() => "."
+      _ if dance.beats_done() > 0 => "-"
+      _ if dance.move == stomps => "S"
+      _ if dance.move == twirl_and_hop => "W"
+      else => "M"
+    })
+  }
+
+  seen
+}
+
+// A bird that has the count, and is keeping time. The next beat is a one.
+fn ready_for(bar: Str, seed: Int = 1) -> Bird {
+  var bird = Bird(seed)
+  play(edit bird, bar.repeat(5))
+  while not watch(edit bird, bar).ends_with(".") {}
+  bird
+}
+
+fn practicing(move: Move) -> Memory {
+  var memory = Memory()
+  memory.applaud(move)
+  memory
+}
+
+test "once it has the count, every move begins with a Boom, after the shortest pause that it may" {
+  bar = each("BT", "BTT", "BTDT")
+  var bird = Bird(each(0..6))
+  play(edit bird, bar.repeat(4))
+  seen = watch(edit bird, bar.repeat(30))
+  for beat, letter in seen.bytes {
+    if letter != 'M' { continue }
+    expect beat % bar.size == 0
+    pause = beat - 1 - (seen[..beat].find_last('-') else continue)
+    expect 3 <= pause < 3 + bar.size
+  }
+
+  expect seen.count("M") >= 4
+}
+
+test "with no count, it keeps time for four beats after each experiment" {
+  rhythm = each("DDDDD", "BBBBB", "BTTTT")
+  var bird = Bird(1)
+  play(edit bird, rhythm)
+  seen = watch(edit bird, rhythm.repeat(20))
+  expect seen.count("M") > 6 and seen.count("-....M") == seen.count("M") - 1
+  expect bird.ear.bar() is none and bird.ear.pulse()?.beats_a_minute() == 120
+}
+
+test "a request waits for a one, and follows at once if the move before it ends on one" {
+  memory = knowing([stomps, twirl_and_hop])
+  var bird = ready_for("BTT")
+  expect bird.ask_for(stomps) is none and watch(edit bird, "B", memory: memory) == "S"
+  expect bird.ask_for(twirl_and_hop) is none
+  expect watch(edit bird, "TTBTT", memory: memory) == "---.." and bird.request == twirl_and_hop
+  expect watch(edit bird, "B", memory: memory) == "W" and bird.request is none
+  expect bird.ask_for(stomps) is none and watch(edit bird, "TTBTT", memory: memory) == "--S--"
+}
+
+test "after a move that's being practiced, the pause lasts three beats and on to a one" {
+  (bar, move, seen) = each(
+    ("BTT", stomps, "S---....."),
+    ("BTT", twirl_and_hop, "W--..."),
+    ("BT", stomps, "S---...."),
+    ("BT", twirl_and_hop, "W--..."),
+    ("BTDT", stomps, "S---...."),
+    ("BTDT", twirl_and_hop, "W--....."),
+  )
+  var bird = ready_for(bar)
+  expect bird.ask_for(move) is none
+  expect watch(edit bird, bar.repeat(seen.size / bar.size), memory: practicing(move)) == seen
+  expect watch(edit bird, "B", memory: practicing(move)) != "."
+}
+
+test "a request begins within the pause, but a refused one leaves the pause as it was" {
+  (earlier_times, news, seen) = each((0, none, "S--"), (2, some(News.refused(:bored)), "..."))
+  memory = practicing(stomps)
+  var bird = ready_for("BTT")
+  for _ in 0..earlier_times { bird.boredom.note(stomps) }
+  expect bird.ask_for(stomps) is none and watch(edit bird, "BTTBTT", memory: memory) == "S---.."
+  bird.request = stomps
+  at = bird.ear.now + 500
+  expect bird.advance([stroke('B', at)], at, memory, :jam) == news and bird.request is none
+  expect watch(edit bird, "TT", memory: memory) == seen[1..]
+}
+
+test "a request that has become too fast is refused on the one, and no sooner" {
+  memory = knowing([fans_then_hops, twirl_and_hop])
+  var bird = ready_for("BTT"), refusals = List<(Int, News)>()
+  expect bird.ask_for(fans_then_hops) is none
+  play(edit bird, "B", memory: memory)
+  expect bird.ask_for(twirl_and_hop) is none
+  var at = bird.ear.now
+  for beat in 1..=12 {
+    at += 500 - 12 * beat
+    news = bird.advance([stroke("BTT"[beat % 3], at)], at, memory, :jam)
+    later = bird.advance([], at + 100, memory, :jam)
+    if (news else later) is some(said) { refusals.push((beat, said)) }
+    expect (bird.request is none) == (beat >= 9)
+  }
+
+  expect refusals == [(9, News.refused(:too_fast))]
+}
+
+test "a move is danced to its end, whatever becomes of the count" {
+  (rhythm, bar) = each(("BTBTBTDT", some(4)), ("DTDTBTDT", 4), ("DTDTDTDT", none), ("BTBTBTBT", 2))
+  var bird = ready_for("BTDT")
+  expect bird.ask_for(fans_then_hops) is none
+  expect watch(edit bird, rhythm, memory: knowing([fans_then_hops])) == "M-------"
+  expect bird.ear.bar().map(beats => Int(beats)) == bar
+}
+
+test "when the count changes, the bird comes back in on the first of the new ones" {
+  memory = knowing([fans_then_hops, stomps])
+  var bird = ready_for("BTDT")
+  expect bird.ask_for(stomps) is none and watch(edit bird, "BTTB", memory: memory) == "S---"
+  expect bird.ask_for(fans_then_hops) is none and watch(edit bird, "T", memory: memory) == "M"
+  expect bird.ask_for(stomps) is none
+  expect watch(edit bird, "TBTTBTTB", memory: memory) == "-------S" and bird.ear.bar() == 3
+}
+
+test "keeping time that was planned for one count ends at the one of another" {
+  var bird = ready_for("BTDT")
+  expect bird.ask_for(stomps) is none
+  expect watch(edit bird, "BTBTB", memory: practicing(stomps)) == "S---."
+  expect bird.ask_for(stomps) is none
+  expect watch(edit bird, "TB", memory: practicing(stomps)) == ".S" and bird.ear.bar() == 2
+}
+
+test "a pause in which the count is lost is made up to four beats" {
+  memory = practicing(stomps)
+  var bird = ready_for("BTT")
+  expect bird.ask_for(stomps) is none and watch(edit bird, "BTTBT", memory: memory) == "S---."
+  bird.ear.drop_count()
+  expect watch(edit bird, "TTT", memory: memory) == "..."
+  expect watch(edit bird, "T", memory: memory) != "."
+}
+
+test "keeping time of any length earns no applause, and has no part in boredom" {
+  (bar, move) = each(("BT", twirl_and_hop), ("BTT", stomps), ("BTDT", twirl_and_hop))
+  var bird = ready_for(bar)
+  bird.refresh()
+  expect bird.ask_for(move) is none
+  for beat in 0..6 {
+    play(edit bird, bar[beat % bar.size..][..1], memory: practicing(move))
+    if beat == 2 { expect bird.take_applause() == move }
+  }
+
+  expect bird.dance?.move.is_groove() == true and bird.take_applause() is none
+  expect bird.boredom.recent == [move] and bird.spotlight?.move == move
 }

@@ -15,10 +15,16 @@ pub data Move { steps: List<Step> } where 1 <= steps.size <= most_steps
 pub Move is Json
 
 // Just keeping time, which the bird does between its moves.
-pub fn groove() -> Move {
+pub fn groove(beats: Beats = 4) -> Move {
   claim every period: Period { result.fits(period) }
+  claim result.is_groove() and result.beats() == beats
 
-  Move { steps: [Step { lead: :nod, beats: 4 }] }
+  Move { steps: [Step { lead: :nod, beats }] }
+}
+
+// No invention is just nods, so this tells keeping time from any real move.
+pub fn Move.is_groove(self) -> Bool {
+  @steps.size == 1 and @steps[0].lead == :nod and @steps[0].partner is none
 }
 
 pub fn Step.gesture_of(self, part: Part) -> Gesture {

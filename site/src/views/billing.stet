@@ -1,13 +1,13 @@
 // Says which move is being danced, and how far it has got.
 import ../rules/dance { Dance }
-import ../rules/moves { Move, groove }
+import ../rules/moves { Move }
 import ../saved
 
 pub view Billing(dance: Dance) {
   live trick = saved.memory.tricks.get(dance.move)
 
   <div class="billing">
-    if dance.move == groove() {
+    if dance.move.is_groove() {
       <small>"Keeping time"</small>
     } else {
       <small>

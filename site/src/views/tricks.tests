@@ -1,5 +1,5 @@
 import json
-import test_tabs { becomes_true, css, wait }
+import test_tabs { BrowserTab, becomes_true, css, wait }
 import ../music/speaker { Speaker }
 import ../rules/samples {
   fanned_bows, fans_then_flaps, fans_then_hops, stomps, twirl_and_hop, waltz_twirl,
@@ -146,6 +146,63 @@ test "asking for a move over and over bores the bird, until it has had a nap" {
   tab.click("Nap")
   wait(7s)
   expect not tab.is_visible("Bored of this for now")
+}
+
+// The move that's being danced, or nothing if the bird is keeping time.
+fn billed(tab: BrowserTab) -> Text { tab.texts(css(".billing strong")).join("") }
+
+// Waits until another move, or none, is being danced, and returns how long that took.
+fn wait_out(tab: BrowserTab, name: Str) -> Duration {
+  var waited = 0ms
+  while billed(tab) == name {
+    wait(100ms)
+    waited += 100ms
+  }
+
+  waited
+}
+
+fn ask_and_wait(tab: BrowserTab, name: Str) {
+  tab.click("Ask for {name}")
+  while tab.count(css(".requested")) == 1 { wait(100ms) }
+  expect billed(tab) == name
+}
+
+fn play_the_waltz_at_120(tab: BrowserTab) {
+  tab.click("Wattle Waltz")
+  tab.type("Tempo", "120")
+  wait(8s)
+}
+
+test "over the Waltz, a request keeps its light on until the next one" {
+  tab = arrive_knowing([stomps, twirl_and_hop])
+  play_the_waltz_at_120(tab)
+  ask_and_wait(tab, "Outback Stomp")
+  tab.click("Ask for Bonza Pogo Twirl")
+  expect wait_out(tab, "Outback Stomp") == 2s
+  expect tab.is_visible("Keeping time") and tab.count(css(".billing i")) == 2
+  wait(900ms)
+  expect tab.count(css(".requested")) == 1 and wait_out(tab, "") == 100ms
+  expect billed(tab) == "Bonza Pogo Twirl" and tab.count(css(".requested")) == 0
+  tab.click("Ask for Outback Stomp")
+  expect wait_out(tab, "Bonza Pogo Twirl") == 1500ms and billed(tab) == "Outback Stomp"
+}
+
+test "over the Waltz, a four-beat move that's being practiced is followed by five of keeping time" {
+  tab = arrive_with(older_save([stomps]))
+  play_the_waltz_at_120(tab)
+  ask_and_wait(tab, "Outback Stomp")
+  expect wait_out(tab, "Outback Stomp") == 2s and wait_out(tab, "") == 2500ms
+}
+
+test "over the Galop, a three-beat twirl is one swing, and then a beat of keeping time" {
+  tab = arrive_knowing([waltz_twirl])
+  tab.click("Galah Galop")
+  wait(5s)
+  ask_and_wait(tab, "Sunday Twirl")
+  expect tab.texts(css(".paces [data-part=feet]")) == ["Feet waltz time"]
+  expect 1000ms <= wait_out(tab, "Sunday Twirl") <= 1100ms
+  expect tab.is_visible("Keeping time") and 300ms <= wait_out(tab, "") <= 400ms
 }
 
 // A save from before names were saved, in which these moves are being practiced.
