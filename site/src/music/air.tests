@@ -5,8 +5,8 @@ import ../rules/samples { fanned_bows, knowing, stomps, twirl_and_hop }
 import ./band { Band, Tempo }
 import ./tunes { Tune }
 
-// A move that the bird began, the count that it then had, and the beats that it kept time after it.
-data Entrance { move: Move, at: Int, bar: Bar?, pause: Int = 0 }
+// A move that the bird began, and the beats that it kept time after it.
+data Entrance { move: Move, at: Int, pause: Int = 0 }
 
 data Show {
   band: Band,
@@ -36,7 +36,7 @@ fn Show.play_frame(edit self, tempo: Tempo) {
   if dance.move.is_groove() {
     if edit @entrances.last() is some(latest) { latest.pause += 1 }
   } else if dance.beats_done() == 0 {
-    @entrances.push(Entrance { move: dance.move, at: dance.started, bar: @bird.ear.bar() })
+    @entrances.push(Entrance { move: dance.move, at: dance.started })
   }
 }
 
@@ -73,4 +73,18 @@ test "when the Boogie speeds up in mid-move, the bird is back on the one within 
   for _ in 0..each(0..8) * 5 { show.play_frame(116) }
   show.play_booms(8, 160)
   expect show.play_in(4, 160, 30_000).size >= 5
+}
+
+test "what a new bird invents over a tune lasts whole bars, and is followed by a bar's pause" {
+  (tune, bar) = each((Tune.waltz, Bar(3)), (:boogie, 4))
+  var show = Show(tune, each(1, 2), Memory())
+  show.play_booms(5, Tempo(tune.tempo))
+  entrances = show.play_in(bar, Tempo(tune.tempo), 300_000)
+  expect entrances.size > 40
+  expect entrances.all(entrance => [bar, 2 * bar, 3 * bar].has(entrance.move.beats()))
+  expect entrances[..entrances.size - 1].all(entrance => entrance.pause == bar)
+
+  steps = entrances.flat_map(entrance => entrance.move.steps)
+  expect steps.any(step => step.beats == 3) == (bar == 3)
+  expect steps.any(step => step.beats == 4) == (bar == 4)
 }

@@ -424,5 +424,5 @@ fn Bird.next_move(edit self, period: Period, memory: Memory, occasion: Occasion)
     }
   }
 
-  choose(memory, @boredom, occasion, period, edit @rng)
+  choose(memory, @boredom, occasion, period, @ear.bar(), edit @rng)
 }

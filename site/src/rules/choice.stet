@@ -1,5 +1,6 @@
 // How the bird decides what to dance next.
 import random { Rng }
+import ./counter { Bar }
 import ./invention { invent }
 import ./memory { Memory }
 import ./moves { Move, groove }
@@ -51,13 +52,18 @@ pub fn choose(
   boredom: Boredom,
   occasion: Occasion,
   period: Period,
+  bar: Bar?,
   edit rng: Rng,
 ) -> Move {
   claim result.fits(period)
-  claim result == groove() or boredom.repeats(result) < repeats_that_bore
+  claim result.is_groove() or boredom.repeats(result) < repeats_that_bore
 
-  idea = recall(memory, boredom, occasion, period, edit rng) else invent(memory, period, edit rng)
-  if refusal(idea, boredom, period) is none { idea } else { groove() }
+  // Only a kept move may end partway through a bar.
+  claim if bar is some(beats) { memory.tricks.has(result) or result.beats() % beats == 0 }
+
+  idea =
+    recall(memory, boredom, occasion, period, edit rng) else invent(memory, period, bar, edit rng)
+  if refusal(idea, boredom, period) is none { idea } else { groove(beats: bar else 4) }
 }
 
 // Picks one of the bird's tricks, or none if it would sooner try something new.

@@ -5,7 +5,7 @@ fn times_chosen(move: Move, recent: [Move], occasion: Occasion, period: Period) 
   var rng = random.new(3), boredom = Boredom()
   for danced in recent { boredom.note(danced) }
   memory = knowing([stomps, fanned_bows, twirl_and_hop])
-  choices = List.filled_by(200, _ => choose(memory, boredom, occasion, period, edit rng))
+  choices = List.filled_by(200, _ => choose(memory, boredom, occasion, period, none, edit rng))
   expect not choices.has(groove())
   choices.count(chosen => chosen == move)
 }

@@ -1,6 +1,7 @@
 // How the bird dreams up a move. This only proposes one, and choice.stet decides.
 import random { Rng }
 import ./body { Gesture, idle_gesture }
+import ./counter { Bar }
 import ./memory { Memory }
 import ./moves { Beats, Move, Step }
 import ./pulse { Period }
@@ -20,13 +21,34 @@ const phrasings: List<List<Beats>> = [
   [2, 4, 1],
 ]
 
+// These take their place when the bird counts in 3.
+const waltz_phrasings: List<List<Beats>> = [
+  [3],
+  [2, 1],
+  [1, 2],
+  [3, 3],
+  [3, 3],
+  [1, 1, 1],
+  [3, 2, 1],
+  [1, 2, 3],
+  [2, 1, 3],
+  [3, 3, 3],
+]
+
 // How often a step is borrowed from a move that the bird has learned.
 const borrowing_chance = 0.25
 
-pub fn invent(memory: Memory, period: Period, edit rng: Rng) -> Move {
+pub fn invent(memory: Memory, period: Period, bar: Bar?, edit rng: Rng) -> Move {
+  claim result.fits(period)
+  claim if bar is some(beats) { result.beats() % beats == 0 }
+  claim every step in result.steps {
+    step.beats != if bar == 3 { 4 } else { 3 }
+  }
+
   urges = urges_of(memory)
   known_steps = memory.repertoire().flat_map(move => move.steps)
-  phrasing = phrasings[rng.below(phrasings.size)]
+  choices = if bar == 3 { waltz_phrasings } else { phrasings }
+  phrasing = choices[rng.below(choices.size)]
   var steps = List<Step>()
   for beats in phrasing {
     borrowed = if rng.chance(borrowing_chance) { rng.choice(known_steps) } else { none }
@@ -37,10 +59,10 @@ pub fn invent(memory: Memory, period: Period, edit rng: Rng) -> Move {
       new_step(urges, previous, edit rng)
     }
 
-    steps.push(stretched_to_fit(Step { ..idea, beats }, period))
+    steps.push(stretched_to_fit(Step { ..idea, beats }, period, bar))
   }
 
-  Move { steps }
+  filled_out(Move { steps }, bar)
 }
 
 // How much the bird feels like each gesture. Its favorites get up to two thirds of the total, so it
@@ -67,7 +89,26 @@ fn draw(urges: [F64], edit rng: Rng, is_allowed: fn(Gesture) -> Bool) -> Gesture
   Gesture.all[rng.weighted(weights) else panic("three parts always have gestures to offer")]
 }
 
-fn stretched_to_fit(take step: Step, period: Period) -> Step {
-  while not step.fits(period) and step.beats < 4 { step.beats *= 2 }
+fn stretched_to_fit(take step: Step, period: Period, bar: Bar?) -> Step {
+  while not step.fits(period) { step.beats = longer(step.beats, bar) }
   step
+}
+
+// Lengthens the shortest step until the move lasts whole bars.
+fn filled_out(take move: Move, bar: Bar?) -> Move {
+  while not move.lasts_whole_bars(bar) {
+    var shortest = 0
+    for index, step in move.steps {
+      if step.beats < move.steps[shortest].beats { shortest = index }
+    }
+
+    move.steps[shortest].beats = longer(move.steps[shortest].beats, bar)
+  }
+
+  move
+}
+
+// The longest step never needs this, since it's whole bars, and fits at any tempo.
+fn longer(beats: Beats, bar: Bar?) -> Beats {
+  if bar == 3 { beats + 1 } else { 2 * beats }
 }

@@ -2,6 +2,7 @@
 // that a move can be danced to any tune that leaves the body enough time.
 import json { Json }
 import ./body { Gesture, Pace, Part, can_swing, easiest_pace, idle_gesture }
+import ./counter { Bar }
 import ./pulse { Period, shortest_period }
 
 pub const most_steps = 3
@@ -67,6 +68,12 @@ pub fn Move.beats(self) -> Int {
   claim 1 <= result <= 12
 
   @steps.sum(step => Int(step.beats))
+}
+
+// With no count, any length will do.
+pub fn Move.lasts_whole_bars(self, bar: Bar?) -> Bool {
+  beats = bar else return true
+  @beats() % beats == 0
 }
 
 pub fn Move.gestures(self) -> List<Gesture> { @steps.flat_map(step => step.gestures()) }
