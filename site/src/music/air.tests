@@ -1,6 +1,7 @@
 // The whole way from a tune's score to the bird's dance.
+import ../rules/body { Gesture }
 import ../rules/counter { Bar }
-import ../rules/moves { Move }
+import ../rules/moves { Move, Step }
 import ../rules/samples { fanned_bows, knowing, stomps, twirl_and_hop }
 import ./band { Band, Tempo }
 import ./tunes { Tune }
@@ -87,4 +88,21 @@ test "what a new bird invents over a tune lasts whole bars, and is followed by a
   steps = entrances.flat_map(entrance => entrance.move.steps)
   expect steps.any(step => step.beats == 3) == (bar == 3)
   expect steps.any(step => step.beats == 4) == (bar == 4)
+}
+
+// Gives how often moves of six beats and of four are begun, in ten minutes of the Waltz.
+fn sixes_and_fours(seed: Int) -> (Int, Int) {
+  leads = [Gesture.bow, :stomp, :fan, :hop]
+  fours = leads.map(lead => Move { steps: [Step { lead, beats: 4 }] })
+  sixes =
+    leads.map(lead => Move { steps: [Step { lead, beats: 4 }, Step { lead: :kick, beats: 2 }] })
+  var show = Show(:waltz, seed, knowing(fours + sixes))
+  show.play_booms(5, 144)
+  moves = show.play_in(3, 144, 600_000).map(entrance => entrance.move)
+  (moves.count(move => sixes.has(move)), moves.count(move => fours.has(move)))
+}
+
+test "over the Waltz, it dances both kinds, but moves of whole bars at least twice as often" {
+  (sixes, fours) = sixes_and_fours(each(0..4))
+  expect sixes >= 2 * fours and fours >= 10
 }

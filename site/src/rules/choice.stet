@@ -10,6 +10,10 @@ import ./pulse { Period }
 pub const repeats_that_bore = 3
 const recent_moves = 8
 
+// A move that lasts whole bars has this many times the appeal. It has to be a lot, since the few
+// favorites soon grow stale, and the others stay fresh.
+const whole_bar_appeal = 16.0
+
 // The moves that it has danced lately, oldest first.
 pub type Boredom { pub readonly recent: List<Move> = [] }
   claim @recent.size <= recent_moves
@@ -61,8 +65,8 @@ pub fn choose(
   // Only a kept move may end partway through a bar.
   claim if bar is some(beats) { memory.tricks.has(result) or result.beats() % beats == 0 }
 
-  idea =
-    recall(memory, boredom, occasion, period, edit rng) else invent(memory, period, bar, edit rng)
+  idea = recall(memory, boredom, occasion, period, bar, edit rng)
+    else invent(memory, period, bar, edit rng)
   if refusal(idea, boredom, period) is none { idea } else { groove(beats: bar else 4) }
 }
 
@@ -72,6 +76,7 @@ fn recall(
   boredom: Boredom,
   occasion: Occasion,
   period: Period,
+  bar: Bar?,
   edit rng: Rng,
 ) -> Move? {
   willing = memory.tricks.keys().filter(move => refusal(move, boredom, period) is none)
@@ -83,7 +88,14 @@ fn recall(
   // As its tricks grow stale, the bird is likelier to invent.
   total = appeals.sum()
   if rng.chance(curiosity(occasion)) or rng.chance(0.5 / (total + 0.5)) { return none }
-  willing[try rng.weighted(appeals)]
+
+  // The count only sways which trick it is, so a bird whose tricks don't suit still performs them.
+  weights = List.filled_by(willing.size, index => appeals[index] * favor(willing[index], bar))
+  willing[try rng.weighted(weights)]
+}
+
+fn favor(move: Move, bar: Bar?) -> F64 {
+  if bar is not none and move.lasts_whole_bars(bar) { whole_bar_appeal } else { 1.0 }
 }
 
 table eagerness(occasion: Occasion, is_learned: Bool) -> F64 {

@@ -16,6 +16,13 @@ test "a show is mostly repertoire, and a jam is mostly experiments" {
   expect known.sum(move => times_chosen(move, [], :jam, 500)) is 60..=99
 }
 
+test "a count that suits none of its moves doesn't keep the bird from its repertoire" {
+  (bar, memory) = (each(none, some(Bar(3)), 4), knowing([stomps, fanned_bows]))
+  var rng = random.new(3)
+  choices = List.filled_by(200, _ => choose(memory, Boredom(), :show, 500, bar, edit rng))
+  expect choices.count(move => memory.has_learned(move)) is 165..=190
+}
+
 test "a move is left out of a tune that's too fast for it" {
   expect times_chosen(twirl_and_hop, [], :show, 450) > 30
   expect times_chosen(twirl_and_hop, [], :show, 449) == 0
