@@ -17,6 +17,15 @@ test "the keys don't drum while the guide is open" with test_tabs, Speaker = Sil
   expect Speaker.play.calls.map(call => call.args.note.voice) == [:snare]
 }
 
+test "the guide says how to drum a count, and opens at its top on a phone" with test_tabs {
+  set_time_limit(2m)
+  tab = arrive()
+  tab.resize(360, 640)
+  tab.click("How it works")
+  expect tab.has_text(css("dialog[open]"), "Boom Tak Tak is in 3")
+  expect tab.bounding_box(css("dialog[open] h2")).y > 0.0
+}
+
 test "on a phone the page fits, and the bird stays in sight above the jukebox"
     with test_tabs, Speaker = Silence {} {
   tab = arrive_knowing([fanned_bows, twirl_and_hop])

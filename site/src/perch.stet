@@ -14,11 +14,13 @@ import ./speech
 // The drawing trails its target by about this long, which rounds off the joins between steps.
 const easing_ms = 35
 
+pub data Beat { key at: Int, is_one: Bool }
+
 pub var bird = Bird(Random.below(1_000_000_000))
 pub var shown_pose = pose.waiting(0)
 
 // When the bird's latest beats fell, whether or not a sound came with them.
-pub var danced_beats: List<Int> = []
+pub var danced_beats: List<Beat> = []
 
 // The time of the latest frame.
 pub live now = @bird.ear.now
@@ -110,9 +112,18 @@ fn advance(time: Int) {
   @shown_pose += (target_pose() - @shown_pose) * (1.0 - (-F64(elapsed) / F64(easing_ms)).exp())
 }
 
+pub fn beat_at(time: Int) -> Beat { Beat { at: time, is_one: @bird.ear.beats_to_one(time) == 0 } }
+
 fn note_beat() {
   dance = @bird.dance else return
-  if @danced_beats.last() != dance.beat_start { @danced_beats.push(dance.beat_start) }
+  beat = beat_at(dance.beat_start)
+  if @danced_beats.last()?.at != beat.at {
+    @danced_beats.push(beat)
+  } else if beat.is_one and @danced_beats.last() != beat {
+    // The Boom that makes a beat a one may come a little after it.
+    @danced_beats[@danced_beats.size - 1] = beat
+  }
+
   if @danced_beats.size > 16 { _ = @danced_beats.remove(0) }
 }
 

@@ -51,3 +51,19 @@ pub fn drum(tab: BrowserTab, beats: Int, gap: Duration = 500ms) {
 
 // The tempo that the bird has guessed, as it's shown.
 pub fn guess(tab: BrowserTab) -> Text { tab.texts(css(".guess strong")).join("") }
+
+// Drums at 120 beats a minute. B is the Boom, D the Dum and T the Tak.
+pub fn drum_rhythm(tab: BrowserTab, rhythm: Str) {
+  for letter in rhythm.bytes {
+    tab.press(match letter {
+      'B' => "d"
+      'D' => "f"
+      else => "j"
+    })
+
+    wait(500ms)
+  }
+}
+
+// The count, as it's shown.
+pub fn shown_count(tab: BrowserTab) -> Text { tab.texts(css(".guess .count")).join("") }

@@ -1,17 +1,22 @@
 // A look inside the bird's head: what it heard, what it expects, and how each part is keeping up.
 import math { pi }
-import ../perch
+import ../perch { Beat }
 import ../rules/body { Part }
+import ../rules/style { has_found_wings }
+import ../saved
 
 // The timeline runs from this long ago to this far ahead.
 const past_ms = 3500
 const future_ms = 1500
 
 pub view Hearing() {
+  live has_wings = has_found_wings(saved.memory)
+
   <section class="hearing" aria-label="What the bird hears">
     <Timeline/>
     <ul class="paces">
       for part in [Part.head, Part.crest, Part.feet] { <Pendulum part={part}/> }
+      if @has_wings { <Pendulum part={:wings}/> }
     </ul>
   </section>
 }
@@ -21,12 +26,8 @@ view Timeline() {
 
   <svg role="img" aria-label="The sounds that it heard, against the beats that it predicts">
     <rect class="future" x={@present} width="100%" height="100%"/>
-    for at in perch.danced_beats {
-      <line class="danced" x1={place_of(at)} x2={place_of(at)} y1="32" y2="72"/>
-    }
-    for index, at in expected_beats() key index {
-      <line class="expected" x1={place_of(at)} x2={place_of(at)} y1="32" y2="72"/>
-    }
+    for beat in perch.danced_beats { <Mark kind="danced" beat={beat}/> }
+    for index, beat in expected_beats() key index { <Mark kind="expected" beat={beat}/> }
     for sound in perch.bird.ear.sounds key sound.at {
       <circle class="heard" cx={place_of(sound.at)} cy="52" r={2.0 + 0.6 * F64(sound.weight)}/>
     }
@@ -40,15 +41,32 @@ view Timeline() {
   </svg>
 }
 
+view Mark(kind: Literal, beat: Beat) {
+  live place = place_of(beat.at)
+
+  <line
+    class={kind}
+    class.one={beat.is_one}
+    x1={@place}
+    x2={@place}
+    y1={if beat.is_one { 29 } else { 32 }}
+    y2={if beat.is_one { 78 } else { 72 }}
+  />
+  if beat.is_one { <text class="numeral" x={@place} dx="6" y="40">"1"</text> }
+}
+
 fn place_of(time: Int) -> Text {
   "{(100.0 * F64(time - perch.now + past_ms) / F64(past_ms + future_ms)).to_fixed(2)}%"
 }
 
-fn expected_beats() -> List<Int> {
+fn expected_beats() -> List<Beat> {
   if perch.bird.is_napping() { return [] }
   pulse = perch.bird.ear.pulse() else return []
   first = pulse.beat_after(perch.now)
-  List.filled_by(future_ms.ceil_div(pulse.period), beat => first + beat * pulse.period)
+  List.filled_by(
+    future_ms.ceil_div(pulse.period),
+    beat => perch.beat_at(first + beat * pulse.period),
+  )
 }
 
 view Pendulum(part: Part) {

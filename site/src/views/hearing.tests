@@ -1,6 +1,7 @@
-import test_tabs { BrowserTab, css }
+import test_tabs { BrowserTab, css, wait }
 import ../music/speaker { Speaker }
-import ../visitor { Silence, arrive, drum }
+import ../rules/samples { fanned_bows, stomps, twirl_and_hop }
+import ../visitor { Silence, arrive, arrive_knowing, drum, drum_rhythm, shown_count }
 
 with test_tabs, Speaker = Silence {}
 
@@ -28,4 +29,47 @@ test "fast drumming splits the body three ways" {
   expect tab.texts(css(".paces li")) == ["Head still", "Crest still", "Feet still"]
   drum(tab, 5, gap: 350ms)
   expect tab.texts(css(".paces li")) == ["Head half time", "Crest on the beat", "Feet double time"]
+}
+
+test "the ones stand out at the Booms, both those that were danced and those that are expected" {
+  set_time_limit(2m)
+  tab = arrive()
+  drum_rhythm(tab, "BTT".repeat(3))
+  expect tab.count(css(".one")) == 0
+  drum_rhythm(tab, "BTT".repeat(2) + "B")
+  tab.press("j")
+  wait(200ms)
+  expect tenths(tab, ".danced.one") == [-37, -22, -7] and tenths(tab, ".expected.one") == [8]
+  expect tab.count(css(".expected")) == 3 and tab.texts(css(".numeral")).all(text => text == "1")
+}
+
+test "a beat is marked as a one even if the Boom that gives the count comes just after it" {
+  tab = arrive()
+  tab.set_frame_rate(50)
+  drum_rhythm(tab, "BTT".repeat(3))
+  wait(60ms)
+  expect tab.count(css(".one")) == 0
+  tab.press("d")
+  wait(40ms)
+  expect tab.count(css(".danced.one")) == 1
+}
+
+test "the wings' pace is shown once the bird has found them" {
+  (known, has_wings) = each((2, false), (3, true))
+  tab = arrive_knowing([stomps, fanned_bows, twirl_and_hop][..known])
+  drum(tab, 5, gap: 350ms)
+  expect tab.texts(css(".paces li"))[3..] == if has_wings { ["Wings quarter time"] } else { [] }
+}
+
+test "on a phone, the count and all four paces have room" {
+  set_time_limit(2m)
+  tab = arrive_knowing([stomps, fanned_bows, twirl_and_hop])
+  tab.resize(each(320, 390), 740)
+  tab.click("Galah Galop")
+  wait(5s)
+  expect shown_count(tab) == "in 2"
+  expect not tab.bounding_box(css(".count")).overlaps(tab.bounding_box(css(".billing")))
+  expect not tab.overflows_horizontally(css(".paces"))
+  lines = tab.bounding_boxes(css(".paces span"))
+  expect lines.size == 4 and lines.all(line => line.y == lines[0].y and line.height < 20.0)
 }

@@ -10,11 +10,17 @@ pub view Help() {
   </button>
   if @is_open {
     <dialog.Dialog aria-label="How it works" on.close={@is_open = false}>
-      <h2>"How to raise a dancer"</h2>
+      // The focus starts here, so that a phone doesn't open the guide scrolled to its end.
+      <h2 tabindex="-1" autofocus style.outline="none">"How to raise a dancer"</h2>
       <p>"Your bird lives in this browser, and remembers what you teach it."</p>
       <Tip title="It only has its ears.">
         "Every letter key is a drum. The bird guesses the next beat from the sounds so far, "
         "even with the jukebox, so a sudden change takes it a moment."
+      </Tip>
+      <Tip title="It counts from the Boom.">
+        "Strike the Boom on the first beat of each bar, and other drums on the rest. "
+        "Boom Tak is in 2, Boom Tak Tak is in 3, and Boom Tak Dum Tak is in 4. "
+        "After a few bars it has the count, and begins every move on the one."
       </Tip>
       <Tip title="Its body has opinions.">
         "The head likes to swing slowly, the crest faster, and the feet fastest. "

@@ -5,6 +5,7 @@
 
 .guess { position: absolute; top: 16px; left: 22px; display: grid; margin: 0 }
 .guess strong { font: 700 2.8rem/1 var(--font-heading); font-variant-numeric: lining-nums tabular-nums }
+.count { margin-left: 0.15em; font: 700 1.4rem/1 var(--font-heading); font-variant-numeric: lining-nums; white-space: nowrap }
 .guess small { color: var(--primary); font: italic 1.1rem var(--font-heading) }
 
 .bubble path { fill: #fff3b8 }
@@ -29,6 +30,7 @@ g:nth-child(even) > .heart { fill: #ffb3c1 }
   .stage > svg { height: calc(100% - 22px); overflow: visible }
   .guess { top: 12px; left: 14px }
   .guess strong { font-size: 2rem }
+  .count { font-size: 1.15rem }
 }
 
 @media (width < 1000px) and (height >= 640px) {

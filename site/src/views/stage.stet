@@ -61,7 +61,11 @@ view Hearts() {
 view Guess() {
   <p class="guess">
     if perch.bird.ear.belief is some(belief) {
-      <span><strong>"{belief.pulse.beats_a_minute()}"</strong>" bpm"</span>
+      <span>
+        <strong>"{belief.pulse.beats_a_minute()}"</strong>
+        " bpm "
+        if perch.bird.ear.bar() is some(bar) { <b class="count">"in {bar}"</b> }
+      </span>
       <small>
         if belief.doubts > 0 {
           "wait, what?"
