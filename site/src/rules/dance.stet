@@ -107,13 +107,30 @@ fn end_of_beat(step: Step, chosen_at: Period, start: Int, pulse: Pulse, is_last:
   claim leaves_time(step, chosen_at, result - start)
   claim is_timely(step, chosen_at, start, result, pulse, is_last)
 
-  var end = pulse.beat_after(start + pulse.period / 2)
-  for part in Part.all {
+  end = max(pulse.beat_after(start + pulse.period / 2), start + shortest_beat(step, chosen_at))
+  if is_last { pulse.beat_after(end - 1) } else { end }
+}
+
+// The least time in which the body can get through one of a step's beats.
+fn shortest_beat(step: Step, chosen_at: Period) -> Int {
+  proved require step.fits(chosen_at)
+  claim every beat_ms: Int { leaves_time(step, chosen_at, beat_ms) == (beat_ms >= result) }
+
+  var shortest = 0
+  for index, part in Part.all {
+    invariant every beat_ms: Int {
+      (beat_ms >= shortest)
+        == (beat_ms >= 0 and every done in Part.all[..index] {
+          step.pace_of(done, chosen_at).half_beats * beat_ms
+            >= 2 * step.gesture_of(done).quickest_ms
+        })
+    }
+
     half_beats = step.pace_of(part, chosen_at).half_beats
-    end = max(end, start + (2 * step.gesture_of(part).quickest_ms).ceil_div(half_beats))
+    shortest = max(shortest, (2 * step.gesture_of(part).quickest_ms).ceil_div(half_beats))
   }
 
-  if is_last { pulse.beat_after(end - 1) } else { end }
+  shortest
 }
 
 // Unless the tempo has risen since a move was chosen, a bird that's on the beat stays exactly on

@@ -118,9 +118,14 @@ fn Ear.take_in(edit self, played: [Sound], now: Int) {
 
   // Only a sound can give the bird a new idea. Silence can only take one away.
   claim if played.is_empty() { is_nothing_new(@belief, old @belief) }
+  claim if every sound in played { not sound.is_boom } { is_no_new_count(@belief, old @belief) }
 
   @now = max(@now, now)
   for sound in played.sorted_by(sound => (sound.at, -sound.weight)) {
+    invariant if every other in played { not other.is_boom } {
+      is_no_new_count(@belief, old @belief)
+    }
+
     @wait_until(sound.at)
     @hear(sound)
     if sound.is_boom and edit @belief is some(belief) { belief.count_boom(sound.at) }
@@ -175,7 +180,16 @@ fn reconsider(belief: Belief?, sounds: [Sound]) -> Belief? {
   claim if belief is some(held) and held.doubts < 3 {
     result is some(kept)
       and kept.doubts <= max(0, held.doubts + 1)
+      and kept.counter == held.counter
       and if adjust(held.pulse, sounds) returns nudged { kept.pulse == nudged }
+  }
+
+  // A count stays only with the pulse that it was found in.
+  claim if result is some(next)
+      and (next.counter.count is not none or not next.counter.booms.is_empty()) {
+    belief is some(held)
+      and next.counter == held.counter
+      and if adjust(held.pulse, sounds) returns nudged { next.pulse == nudged }
   }
 
   rival = fresh_belief(sounds)

@@ -41,9 +41,7 @@ const borrowing_chance = 0.25
 pub fn invent(memory: Memory, period: Period, bar: Bar?, edit rng: Rng) -> Move {
   claim result.fits(period)
   claim if bar is some(beats) { result.beats() % beats == 0 }
-  claim every step in result.steps {
-    step.beats != if bar == 3 { 4 } else { 3 }
-  }
+  claim every step in result.steps { suits(step, bar) }
 
   urges = urges_of(memory)
   known_steps = memory.repertoire().flat_map(move => move.steps)
@@ -51,6 +49,8 @@ pub fn invent(memory: Memory, period: Period, bar: Bar?, edit rng: Rng) -> Move 
   phrasing = choices[rng.below(choices.size)]
   var steps = List<Step>()
   for beats in phrasing {
+    invariant every step in steps { suits(step, bar) }
+
     borrowed = if rng.chance(borrowing_chance) { rng.choice(known_steps) } else { none }
     previous = steps.last()?.lead
     idea = if borrowed is some(step) and step.lead != previous {
@@ -63,6 +63,11 @@ pub fn invent(memory: Memory, period: Period, bar: Bar?, edit rng: Rng) -> Move 
   }
 
   filled_out(Move { steps }, bar)
+}
+
+// In 3 a step never lasts four beats, and otherwise it never lasts three.
+spec fn suits(step: Step, bar: Bar?) -> Bool {
+  step.beats != if bar == 3 { 4 } else { 3 }
 }
 
 // How much the bird feels like each gesture. Its favorites get up to two thirds of the total, so it
@@ -90,13 +95,24 @@ fn draw(urges: [F64], edit rng: Rng, is_allowed: fn(Gesture) -> Bool) -> Gesture
 }
 
 fn stretched_to_fit(take step: Step, period: Period, bar: Bar?) -> Step {
+  proved require suits(step, bar)
+  claim result.fits(period) and suits(result, bar)
+
   while not step.fits(period) { step.beats = longer(step.beats, bar) }
   step
 }
 
 // Lengthens the shortest step until the move lasts whole bars.
 fn filled_out(take move: Move, bar: Bar?) -> Move {
+  proved require every step in move.steps { suits(step, bar) }
+  claim result.lasts_whole_bars(bar)
+  claim every step in result.steps { suits(step, bar) }
+  claim every period: Period { result.fits(period) or not (old move).fits(period) }
+
   while not move.lasts_whole_bars(bar) {
+    invariant every step in move.steps { suits(step, bar) }
+    invariant every period: Period { move.fits(period) or not (old move).fits(period) }
+
     var shortest = 0
     for index, step in move.steps {
       if step.beats < move.steps[shortest].beats { shortest = index }
