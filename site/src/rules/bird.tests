@@ -368,3 +368,31 @@ test "keeping time of any length earns no applause, and has no part in boredom" 
   expect bird.dance?.move.is_groove() == true and bird.take_applause() is none
   expect bird.boredom.recent == [move] and bird.spotlight?.move == move
 }
+
+type Stroke = u8 where it == 'B' or it == 'D' or it == 'T'
+type Phrase = List<Stroke> where 1 <= it.size <= 5
+type Phrases = List<(Phrase, Period, Move?)> where it.size <= 4
+
+test "whatever is drummed or asked for, moves begin on the one, and are danced to their end" (
+  phrases: Phrases,
+) {
+  memory = knowing(phrases.filter_map(phrase => phrase.2))
+  var bird = ready_for("BTT")
+  for (strokes, period, request) in phrases {
+    if request is some(move) { _ = bird.ask_for(move) }
+    for beat in 0..6 * strokes.size {
+      at = bird.ear.now + period
+
+      // The bird takes a frame for each beat, so with fewer it would fall behind, as in a stall.
+      for frame in 1..=8 {
+        now = at - period + frame * period / 8
+        before = bird.dance
+        bird.advance([stroke(strokes[beat % strokes.size], at)], now, memory, :jam)
+        (some(earlier), some(dance)) = (before, bird.dance) else continue
+        if dance.started == earlier.started { continue }
+        expect earlier.move.is_groove() or earlier.beats_done() + 1 == earlier.move.beats()
+        expect dance.move.is_groove() or (bird.ear.beats_to_one(dance.started) else 0) == 0
+      }
+    }
+  }
+}

@@ -25,6 +25,8 @@ pub fn groove(beats: Beats = 4) -> Move {
 
 // No invention is just nods, so this tells keeping time from any real move.
 pub fn Move.is_groove(self) -> Bool {
+  claim result == any beats: Beats { @steps == [Step { lead: :nod, beats }] }
+
   @steps.size == 1 and @steps[0].lead == :nod and @steps[0].partner is none
 }
 
