@@ -97,6 +97,7 @@ pub fn Bird.advance(
     dance.move == old @request or is_pause_over(@beats_paused, @ear)
   }
 
+  // That pause is measured in beats that it has danced.
   claim if @dance is not none and old @dance is some(earlier) and is_beat_over(earlier, @ear.now) {
     is_tallied(@beats_paused, old @beats_paused, earlier.move, memory)
   } else {

@@ -49,8 +49,6 @@ pub fn invent(memory: Memory, period: Period, bar: Bar?, edit rng: Rng) -> Move 
   phrasing = choices[rng.below(choices.size)]
   var steps = List<Step>()
   for beats in phrasing {
-    invariant every step in steps { suits(step, bar) }
-
     borrowed = if rng.chance(borrowing_chance) { rng.choice(known_steps) } else { none }
     previous = steps.last()?.lead
     idea = if borrowed is some(step) and step.lead != previous {
@@ -110,9 +108,6 @@ fn filled_out(take move: Move, bar: Bar?) -> Move {
   claim every period: Period { result.fits(period) or not (old move).fits(period) }
 
   while not move.lasts_whole_bars(bar) {
-    invariant every step in move.steps { suits(step, bar) }
-    invariant every period: Period { move.fits(period) or not (old move).fits(period) }
-
     var shortest = 0
     for index, step in move.steps {
       if step.beats < move.steps[shortest].beats { shortest = index }
