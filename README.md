@@ -28,7 +28,7 @@ On a touch screen, only Applaud and Ask work while another finger is on a pad, a
 ### Dancing to the count
 
 - Every move begins on a one, and until then the bird keeps time, for as few beats as that takes. Keeping time earns no applause, and has no part in boredom.
-- After a move that it hasn't learned, it keeps time for at least three beats, and on to the next one. With no count that pause is four beats, even if the count was lost partway through it.
+- After a move that it hasn't learned, it keeps time for at least three beats, and on to the next one. With no count that pause is four beats, and one in which the count is lost lasts at least four.
 - A request begins on the first one at which no move is under way, even within that pause. Its light stays on until then, and that's when it's refused if it has become too fast or boring.
 - It invents only moves that last whole bars. In 3 their steps last 1, 2 or 3 beats, and otherwise 1, 2 or 4. A part may take all three beats of a step for one swing, which the strip calls waltz time.
 - Any kept move can be danced to any count, or to none, but it favors those that last whole bars. That doesn't change how often it invents.
@@ -37,7 +37,7 @@ On a touch screen, only Applaud and Ask work while another finger is on a pad, a
 
 A move's usual name is worked out from its steps. If a kept move already has that, it takes the first that's free of that name with " No. 2", " No. 3" and so on, and has it until it's forgotten. An experiment goes by the name that it would be kept under. A move that was saved with no name, as in an older save, or with that of an earlier move, is named in that way as it's read, in the order in which the moves were kept.
 
-The bird's name, moves and visits are saved in the browser. Its boredom and tiredness aren't. A browser that's killed can lose the last minute of saves, and if two tabs save within a few milliseconds, one change may be lost.
+The bird's name, moves and visits are saved in the browser. Its boredom and tiredness aren't. A version of the page from before it could count would take a move with a three-beat step for a damaged one. A browser that's killed can lose the last minute of saves, and if two tabs save within a few milliseconds, one change may be lost.
 
 If a save is damaged, only the moves that can't be read are left out, and none is repaired. A move that repeats an earlier one counts as damaged, and so does one with a misspelled field in its steps, applause or learning. A notice says how many moves were lost, and stays until it's dismissed. If the damage isn't within a move, as when a save is cut off, the notice says that it couldn't be read, and the page opens with a new bird. Either way, the next save keeps the old text under the key "cockatoo.unread", which nothing restores, and after that the notice doesn't return. Damage that leaves a move readable, such as a changed count, goes unnoticed.
 
@@ -52,19 +52,31 @@ The proofs are about calls that return, and don't rule out a panic. Those about 
 - Nothing checks that the browser reports its lag truly, or the few lines that copy that report from it. The bird still hears the notes that were already queued when the audio was suspended, and it hears a tap as it's made, however late the speaker is.
 
 **It chooses moves that its body can finish at the estimated tempo.** The time that each gesture needs is given by the table in body.stet.
-- Proved: it starts only moves that fit its estimate at that moment. However the tempo then changes, the pace that's handed to the drawing leaves each swing its time, and fills the step with whole swings. That's the pace with the least strain, at the tempo for which the move was chosen.
+- Proved: it starts only moves that fit its estimate at that moment. However the tempo then changes, the pace that's handed to the drawing leaves each swing its time, and fills the step with whole swings. That's the pace with the least strain, at the tempo for which the move was chosen. Keeping time may stop in mid-swing, when a count that's new brings the one sooner.
+- Proved: what it invents fits the tempo. With a count it lasts whole bars, and it has no step of four beats in 3, and none of three otherwise.
 - Checked as it runs: each idea for a move is checked as it's chosen, and the bird just keeps time if one fails.
-- Only tested: that its ideas pass that check, that the least strain is the nearest to a part's own speed, that the drawing follows the pace, and the top tempo on each card.
+- Only tested: that its ideas pass that check, that it does invent three-beat steps, that it favors kept moves of whole bars, that the least strain is the nearest to a part's own speed, that the drawing follows the pace, and the top tempo on each card.
 
 **Every learned move lasts a whole number of beats.**
-- Proved: a move has from 1 to 12 whole beats. The bird goes through them one at a time, with no gap, and begins the next move just after the last. Only losing the pulse, a nap, or a page that's 1.2 seconds late for a beat can cut a move short.
+- Proved: a move has from 1 to 12 whole beats. The bird goes through them one at a time, with no gap, and just after the last it begins another move, or keeps time. Only losing the pulse, a nap, or a page that's 1.2 seconds late for a beat can cut a move short.
 - Proved: each beat ends on the predicted one that's nearest to a period after its start, or if the body can't make that, as soon afterward as it can. So while the predicted pulse stays the same, a bird that's on the beat stays exactly on it.
 - Proved: however the tempo has changed, a move's last beat ends on one that the bird predicted as that beat began. So if the move began on a beat of that same pulse, it lasts a whole number of them. The music itself may differ from the prediction.
 - Checked as it runs, and tested: a saved move with a fraction of a beat is refused.
 
+**While it has a count, the bird begins a move only on a beat that it then takes for a one.**
+- Proved: of its pulse's beats, the nearest to the start of each move is a one. Keeping time always ends at a one.
+- Proved: after a move that it hasn't learned, only a request begins before it has kept time for three beats, or for four with no count.
+- Proved: finding, changing or losing a count never cuts a move short. Losing the pulse and lying down still do, and the count goes with them.
+- Only tested: that it does begin a move on the first one that it may, and how soon it's back on the one after a change of tempo.
+
+**The count comes only from sounds already played, and never from knowing the tune.**
+- Proved: only a Boom that has been played can give it a count, or change it. The same sounds give the same count whether or not they're a tune, and whatever the bird has learned. A note reaches it as a Boom just if it's the bass drum.
+- Proved, piece by piece: a Boom is counted just if it's within a sixth of a beat. Given the beats that had one, three that are evenly spaced give the count, it takes four to change it, and it's dropped once two ones have passed without one. A pulse that's found afresh has no count, and nor has a bird that has just lain down.
+- Only tested: putting those pieces together. That's which beat a Boom belongs to as the pulse is nudged, when a one has passed, that a Boom is heard when another sound comes with it, and the count of each tune.
+
 **Applause preserves, repetition bores, and rest makes things stick.**
 - Proved: applause goes to the latest move that there's been time to react to, and the bird takes it once for a performance. The page saves it for no other move. It adds one to that move's count, up to 999,999, changes no other move, and teaches nothing.
-- Proved: the bird never begins a move that has been three of its last eight since it rested, though it can always just keep time. When a move ends, it grants a waiting request, unless that's too fast, boring or forgotten. If it's too fast or boring, it reports that reason as it drops the request, and it reports none at any other time.
+- Proved: the bird never begins a move that has been three of its last eight since it rested, though it can always just keep time, which earns no applause and has no part in boredom. When a move ends, it grants a waiting request, unless that's too fast, boring or forgotten. With a count, that waits for the first one at which no move is under way. If it's too fast or boring, it reports that reason as it drops the request, and it reports none at any other time.
 - Proved: a nap rests the bird only if it runs its course, and any drum or note that reaches the bird after the first second ends it, unless it was already on its way when the nap began. Such a sound never ends it. A nap teaches the two most applauded of the moves being practiced, or all if there are fewer, and a full rest teaches every kept move. Each reports just the moves that it taught, and adds no applause.
 - Proved: of the changes that the memory allows, only forgetting loses a move or its applause. That leaves the other moves alone, and the page asks first.
 - Only tested: that the page speaks a refusal, saves earned applause exactly once, stops the tune for a nap, teaches moves only after a whole nap or a rest, and forgets the move that it asked about.
@@ -86,7 +98,7 @@ It's all in site/src.
 
 | | |
 |-|-|
-| rules/ | The bird's ear, body, memory and choices, and the reading of a save, with the claims. It has no vars or views. Start at bird.stet. |
+| rules/ | The bird's ear, count, body, memory and choices, and the reading of a save, with the claims. It has no vars or views. Start at bird.stet. |
 | music/ | The synthesizer, the scores, the band, the speaker, and the air that carries each note to the bird |
 | picture/ | Poses, the cockatoo and the scenery |
 | views/ | The panels and controls |
