@@ -106,17 +106,17 @@ test "a tune waits while its tab is hidden, and the bird then finds it again" {
 }
 
 test "over a tune, the bird spends most of its time on its repertoire" {
-  set_time_limit(2m)
+  set_time_limit(5m)
   tab = arrive_knowing([stomps, fanned_bows, twirl_and_hop])
   tab.set_frame_rate(4)
   tab.click("Billabong Boogie")
   var glimpses = 0
-  for _ in 0..40 {
+  for _ in 0..160 {
     wait(2s)
     if tab.is_visible("From the repertoire") { glimpses += 1 }
   }
 
-  expect glimpses > 20
+  expect glimpses > 80
 }
 
 // These take `lag` to sound a note, and a phone call suspends them from one time until another.
