@@ -14,6 +14,7 @@ Tap rhythms for a cockatoo that finds the beat, invents moves, and develops a st
 - **Let it nap,** once it has danced 16 beats, and the two most applauded new moves stick. A drum that's struck in the nap, or a tune that's started in it, spoils it if it's heard after the first of its six seconds, even if Nap is pressed again. A tune that was stopped by the nap, or before it, never does, however much the speaker lags. Half an hour without dancing, timed to within 10 seconds, makes them all stick, and starts a new visit. With three moves learned, it finds its wings.
 - **Play a tune,** and it performs mostly from its repertoire. Move the tempo yourself, or leave that to the Sly DJ. If the tempo rises past what the body can do, a late move is stretched to land on the beat, so a four-beat move may take five. A tune waits while its tab is hidden, or the browser has suspended its audio.
 - **Ask for a move** from its card. The bird refuses if the music is too fast for it, or if it's bored, because that has been three of its last eight moves. If it has agreed, and the music then turns out to be too fast, it says so once, as it drops the request. It says nothing if the move has been forgotten, or if another has been asked for in its place.
+- **Forget a move** from its card. The page asks first, and then a notice offers Undo for 15 seconds. F8 takes the focus to the newest Undo.
 
 On a touch screen, only Applaud and Ask work while another finger is on a pad, apart from the pads themselves.
 
@@ -32,6 +33,13 @@ On a touch screen, only Applaud and Ask work while another finger is on a pad, a
 - A request begins on the first one at which no move is under way, even within that pause. Its light stays on until then, and that's when it's refused if it has become too fast or boring.
 - It invents only moves that last whole bars. In 3 their steps last 1, 2 or 3 beats, and otherwise 1, 2 or 4. A part may take all three beats of a step for one swing, which the strip calls waltz time.
 - Any kept move can be danced to any count, or to none, but it favors those that last whole bars. That doesn't change how often it invents.
+
+### Undoing a Forget
+
+- A move is forgotten, and saved so, as soon as you confirm. Each Forget has its own notice, in that tab alone, and they can be undone in any order. A notice stays longer while it's pointed at or has the focus, and goes when it's used or dismissed, or the page is reloaded. If another tab forgot the move while the question was open, only that tab has a notice.
+- Undo brings the move back to the top of its list, with the name and the applause that it had as it was forgotten, and learned only if it was then. That's saved at once. No other move changes, and the bird takes no notice.
+- If another move has taken its name meanwhile, that one keeps it, and the move that comes back takes the first that's free.
+- If the move itself has been applauded meanwhile, and so is kept again, it keeps the name that it has now. The old applause is added to the new, and it's learned if it was then or is now. That way Undo renames nothing that's kept, and loses no applause.
 
 ### Names and saves
 
