@@ -27,7 +27,7 @@ pub fn rename(typed: Str) { @name_slot.set(typed) }
 
 pub fn applaud(move: Move) { change(it => it.applaud(move)) }
 
-pub fn forget(move: Move) { change(it => it.forget(move)) }
+pub fn forget(move: Move) { _ = change(it => it.forget(move)) }
 
 pub fn nap() -> List<Move> { change(it => it.nap()) }
 

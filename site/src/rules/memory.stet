@@ -18,6 +18,9 @@ pub type Count = Int where 1 <= it <= highest_count
 pub data Trick { name: Text = "", cheers: Count = 1, is_learned: Bool = false }
 pub Trick is Json
 
+// A move as it was when it was forgotten. Other files can get one only from `forget`.
+pub type Forgotten { pub readonly move: Move, pub readonly trick: Trick }
+
 pub type Memory {
   pub readonly tricks: Map<Move, Trick> = Map(),
   pub readonly visit: Count = 1,
@@ -30,7 +33,7 @@ pub type Memory {
   }
   // These three also cover any method that's added later.
   claim every pub method except [forget] { loses_nothing(old self, self) }
-  claim every pub method except [applaud] { adds_no_applause(old self, self) }
+  claim every pub method except [applaud, undo_forget] { adds_no_applause(old self, self) }
   claim every pub method { renames_nothing(old self, self) }
 
 pub Memory is Json { is_saved = true }
@@ -192,12 +195,33 @@ pub fn Memory.come_back(edit self, now: Moment) -> List<Move> {
   practiced
 }
 
-pub fn Memory.forget(edit self, move: Move) {
+// Returns what it takes to undo this, or none if the move wasn't kept.
+pub fn Memory.forget(edit self, move: Move) -> ignorable Forgotten? {
   claim every other: Move {
     @tricks.get(other) == if other == move { none } else { (old @tricks).get(other) }
   }
 
+  claim result?.trick == (old @tricks).get(move)
+  claim if result is some(forgotten) { forgotten.move == move }
+
+  forgotten = Forgotten { move, trick: try @tricks.get(move) }
   @tricks.retain((other, _) => other != move)
+  forgotten
+}
+
+// Brings a move back as the newest. If it has been kept again meanwhile, it also has what it has
+// earned since.
+pub fn Memory.undo_forget(edit self, forgotten: Forgotten) {
+  (move, then) = (forgotten.move, forgotten.trick)
+  is_name_free = not @tricks.has(move) and not @tricks.any((_, other) => other.name == then.name)
+  trick = Trick {
+    name: if is_name_free { then.name } else { @name_of(move) },
+    cheers: min(then.cheers + @cheers_for(move), highest_count),
+    is_learned: then.is_learned or @has_learned(move),
+  }
+
+  @tricks.retain((other, _) => other != move)
+  @tricks[move] = trick
 }
 
 fn Memory.learn(edit self, moves: [Move]) {

@@ -74,6 +74,47 @@ test "a move with no name of its own in a save doesn't take that of a later one"
     == ["{sunburst} No. 2", sunburst, "{sunburst} No. 3"]
 }
 
+fn forget_kept(edit memory: Memory, move: Move) -> Forgotten {
+  memory.forget(move) else panic("it should be kept")
+}
+
+test "a move that's brought back is the newest, and the others stay as they've become" {
+  var memory = after_applauding([stomps, stomps, stomps, fanned_bows])
+  forgotten = forget_kept(edit memory, stomps)
+  expect memory.forget(stomps) is none and memory.nap() == [fanned_bows]
+  memory.applaud(twirl_and_hop)
+  memory.undo_forget(forgotten)
+  expect memory.practicing() == [twirl_and_hop, stomps] and memory.repertoire() == [fanned_bows]
+  expect memory.tricks.get(stomps) == Trick { name: "Outback Stomp", cheers: 3 }
+}
+
+test "a move comes back under its own name, unless another has taken that" {
+  sunburst = "Velvet Thunder Sunburst"
+  var memory = after_applauding([fans_then_hops, fans_then_flaps])
+  first = forget_kept(edit memory, fans_then_hops)
+  second = forget_kept(edit memory, fans_then_flaps)
+  memory.undo_forget(second)
+  memory.applaud(third_sunburst)
+  memory.undo_forget(first)
+  expect [fans_then_flaps, third_sunburst, fans_then_hops].map(move => memory.name_of(move))
+    == ["{sunburst} No. 2", sunburst, "{sunburst} No. 3"]
+}
+
+test "a move that has been kept again keeps its new name, and has all its applause" {
+  (before, after) = each((3, 5), (999_998, 999_999))
+  was_learned = each(true, false)
+  var memory = Memory().with_tricks([
+    (stomps, Trick { name: "Outback Stomp No. 2", cheers: before, is_learned: was_learned }),
+  ])
+  forgotten = forget_kept(edit memory, stomps)
+  for move in [stomps, stomps, fanned_bows] { memory.applaud(move) }
+  if not was_learned { _ = memory.nap() }
+  memory.undo_forget(forgotten)
+  expect memory.tricks.keys() == [fanned_bows, stomps]
+  expect memory.tricks.get(stomps)
+    == Trick { name: "Outback Stomp", cheers: after, is_learned: true }
+}
+
 const third_sunburst = Move {
   steps: [Step { lead: :fan, partner: :stomp, beats: 4 }, Step { lead: :fan, beats: 2 }],
 }
@@ -82,7 +123,15 @@ const four_moves = [stomps, fans_then_hops, fans_then_flaps, third_sunburst]
 
 type Sample = Int where 0 <= it < 4
 type Minutes = Int where 0 <= it <= 40
-type Event = applaud(Sample) | applaud_all | forget(Sample) | nap | dance | leave_for(Minutes)
+
+type Event =
+  | applaud(Sample)
+  | applaud_all
+  | forget(Sample)
+  | undo(u8)
+  | nap
+  | dance
+  | leave_for(Minutes)
 
 data Card { move: Move, name: Text, cheers: Int = 0, is_learned: Bool = false }
 
@@ -103,6 +152,19 @@ fn applaud_card(edit cards: List<Card>, move: Move) {
   }
 }
 
+fn bring_card_back(edit cards: List<Card>, take card: Card) {
+  if cards.find_where(other => other.move == card.move) is some(place) {
+    again = cards.remove(place)
+    card.name = again.name
+    card.cheers += again.cheers
+    if again.is_learned { card.is_learned = true }
+  } else if cards.any(other => other.name == card.name) {
+    card.name = name_among(cards, card.move)
+  }
+
+  cards.push(card)
+}
+
 // Learns the oldest of the most applauded cards that aren't yet learned.
 fn learn_best_card(edit cards: List<Card>) -> List<Move> {
   most = cards.filter(card => not card.is_learned).map(card => card.cheers).max()
@@ -116,6 +178,7 @@ test "a memory agrees with a plain list of cards, though it's saved after every 
 ) {
   var memory = Memory(), now = noon
   var cards = List<Card>(), visit = 1, minutes_idle: Int? = none
+  var notices = List<(Forgotten, Card)>()
   for event in events {
     match event {
       :applaud(sample) => {
@@ -127,8 +190,15 @@ test "a memory agrees with a plain list of cards, though it's saved after every 
         applaud_card(edit cards, move)
       }
       :forget(sample) => {
-        memory.forget(four_moves[sample])
-        cards.retain(card => card.move != four_moves[sample])
+        forgotten = memory.forget(four_moves[sample])
+        place = cards.find_where(card => card.move == four_moves[sample])
+        expect (forgotten is none) == (place is none)
+        if forgotten is some(undo) and place is some(at) { notices.push((undo, cards.remove(at))) }
+      }
+      :undo(pick) => if not notices.is_empty() {
+        (forgotten, card) = notices.remove(Int(pick) % notices.size)
+        memory.undo_forget(forgotten)
+        bring_card_back(edit cards, card)
       }
       :nap => {
         first = learn_best_card(edit cards)
