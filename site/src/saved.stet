@@ -1,7 +1,7 @@
 // What's kept in the browser between visits. Every open tab shares it.
 import storage
 import widgets/toasts
-import ./rules/memory { Memory }
+import ./rules/memory { Forgotten, Memory }
 import ./rules/moves { Move }
 import ./rules/salvage { read_whole, salvage }
 
@@ -27,7 +27,9 @@ pub fn rename(typed: Str) { @name_slot.set(typed) }
 
 pub fn applaud(move: Move) { change(it => it.applaud(move)) }
 
-pub fn forget(move: Move) { _ = change(it => it.forget(move)) }
+pub fn forget(move: Move) -> Forgotten? { change(it => it.forget(move)) }
+
+pub fn undo_forget(forgotten: Forgotten) { change(it => it.undo_forget(forgotten)) }
 
 pub fn nap() -> List<Move> { change(it => it.nap()) }
 

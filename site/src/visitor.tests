@@ -67,3 +67,12 @@ pub fn drum_rhythm(tab: BrowserTab, rhythm: Str) {
 
 // The count, as it's shown.
 pub fn shown_count(tab: BrowserTab) -> Text { tab.texts(css(".guess .count")).join("") }
+
+// The move that's being danced, or nothing if the bird is keeping time.
+pub fn billed(tab: BrowserTab) -> Text { tab.texts(css(".billing strong")).join("") }
+
+pub fn ask_and_wait(tab: BrowserTab, name: Str) {
+  tab.click("Ask for {name}")
+  while tab.count(css(".requested")) == 1 { wait(100ms) }
+  expect billed(tab) == name
+}

@@ -1,13 +1,17 @@
 // The moves that the bird is practicing, and the ones that it has learned.
 import icons { Icon }
 import widgets/dialog
+import widgets/toasts
 import ../perch
 import ../picture/cockatoo { Cockatoo }
 import ../picture/pose
+import ../rules/memory { Forgotten }
 import ../rules/moves { Move }
 import ../rules/names { describe }
 import ../saved
 import ./billing { BeatDots }
+
+const undo_seconds = 15
 
 // The bird changes at every frame, so the cards follow only these parts of it.
 live current_move = perch.bird.dance?.move
@@ -84,13 +88,23 @@ fn facts(move: Move) -> Text {
 action ask_to_forget(move: Move) {
   skip if running
 
-  detail = "The move and its applause will be gone for good."
+  detail = "The move and its applause will go. You'll have {undo_seconds} seconds to undo that."
   if await dialog.confirm(
     "Forget the {saved.memory.name_of(move)}?",
     detail: detail,
     accept: "Forget it",
     is_destructive: true,
   ) {
-    saved.forget(move)
+    // Another tab may have forgotten it while the question was open.
+    if saved.forget(move) is some(forgotten) { offer_undo(forgotten) }
+  }
+}
+
+action offer_undo(forgotten: Forgotten) {
+  overlap if running
+
+  notice = "{saved.name} forgot the {forgotten.trick.name}."
+  if await toasts.show_with_button(notice, "Undo", duration: 1s * undo_seconds) {
+    saved.undo_forget(forgotten)
   }
 }

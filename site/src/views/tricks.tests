@@ -4,7 +4,9 @@ import ../music/speaker { Speaker }
 import ../rules/samples {
   fanned_bows, fans_then_flaps, fans_then_hops, stomps, twirl_and_hop, waltz_twirl,
 }
-import ../visitor { Silence, applaud_a_move, arrive, arrive_knowing, arrive_with, drum }
+import ../visitor {
+  Silence, applaud_a_move, arrive, arrive_knowing, arrive_with, ask_and_wait, billed, drum,
+}
 
 with test_tabs, Speaker = Silence {}
 
@@ -148,9 +150,6 @@ test "asking for a move over and over bores the bird, until it has had a nap" {
   expect not tab.is_visible("Bored of this for now")
 }
 
-// The move that's being danced, or nothing if the bird is keeping time.
-fn billed(tab: BrowserTab) -> Text { tab.texts(css(".billing strong")).join("") }
-
 // Waits until another move, or none, is being danced, and returns how long that took.
 fn wait_out(tab: BrowserTab, name: Str) -> Duration {
   var waited = 0ms
@@ -160,12 +159,6 @@ fn wait_out(tab: BrowserTab, name: Str) -> Duration {
   }
 
   waited
-}
-
-fn ask_and_wait(tab: BrowserTab, name: Str) {
-  tab.click("Ask for {name}")
-  while tab.count(css(".requested")) == 1 { wait(100ms) }
-  expect billed(tab) == name
 }
 
 fn play_the_waltz_at_120(tab: BrowserTab) {
