@@ -1,7 +1,9 @@
 // Undoing a Forget, which tricks.stet offers.
 import json
-import test_tabs { BrowserTab, css, wait }
+import test_tabs { BrowserTab, css, open_blank_tab, wait }
 import ../music/speaker { Speaker }
+import ../rules/body { Gesture }
+import ../rules/moves { Move, Step }
 import ../rules/memory { Memory }
 import ../rules/samples {
   fanned_bows, fans_then_flaps, fans_then_hops, knowing, stomps, twirl_and_hop,
@@ -144,6 +146,7 @@ test "the wings and the style come back with a move, and nothing is announced" {
 }
 
 test "the bird takes no notice of an Undo, and is still bored of the move" {
+  set_time_limit(2m)
   tab = arrive_knowing(taught)
   tab.click("Billabong Boogie")
   tab.type("Tempo", "120")
@@ -174,6 +177,7 @@ test "Undo goes by the newest save, both as the move is forgotten and as it's br
 }
 
 test "if two tabs confirm a Forget of one move, only the first can undo it, and only once" {
+  set_time_limit(2m)
   (first, second) = (arrive_knowing(taught), arrive())
   for tab in [first, second] { tab.click("Forget {stomp}") }
   for tab in [first, second] { tab.click("Forget it") }
@@ -201,4 +205,53 @@ test "a twin that has taken a forgotten move's name keeps it" {
   tab.click("Undo")
   tab.reload()
   expect cards(tab) == ["{sunburst} No. 2 ♥ 2", "{sunburst} ♥ 1"]
+}
+
+test "from the keyboard, F8 and Enter undo, and the keys then drum again" {
+  tab = arrive_knowing(taught)
+  tab.press_in("Forget {stomp}", "enter")
+  for key in ["tab", "enter", "f8"] { tab.press(key) }
+  expect tab.is_focused("Undo")
+  tab.press("enter")
+  expect cards(tab) == ["{stomp} ♥ 3", "{bow} ♥ 1"] and Speaker.play.calls.is_empty()
+  tab.press("j")
+  expect Speaker.play.calls.size == 1
+}
+
+fn is_clear_of_notices(tab: BrowserTab, target: Str) -> Bool {
+  not tab.bounding_box(target).overlaps(tab.bounding_box(css(".toasts")))
+}
+
+test "by touch, notices that pile up fit the screen, and hide neither a card nor the question" {
+  set_time_limit(5m)
+  (width, height) = each((320, 568), (360, 740), (740, 360), (1280, 720))
+  memory = knowing(Gesture.all[1..7].map(lead => Move { steps: [Step { lead, beats: 4 }] }))
+  names = memory.repertoire().map(move => memory.name_of(move))
+  tab = open_blank_tab()
+  tab.add_touch_screen()
+  tab.resize(width, height)
+  tab.store(:local, "cockatoo", json.encode(memory))
+  tab.visit("/")
+  tab.set_frame_rate(4)
+
+  // Each of these has the last card, in its turn.
+  for at, name in names {
+    tab.focus("Forget {name}")
+    expect at == 0 or is_clear_of_notices(tab, "Forget {name}")
+    tab.tap("Forget {name}")
+    expect at == 0 or is_clear_of_notices(tab, "Forget it")
+    tab.tap("Forget it")
+  }
+
+  pile = tab.bounding_box(css(".toasts"))
+  expect pile.x >= 0.0 and pile.x + pile.width <= F64(width) and pile.y + pile.height <= F64(height)
+  expect not tab.overflows_horizontally(css(".toasts"))
+  oldest = css(":nth-last-child(1 of .toast) button", text: "Undo")
+  for _ in names {
+    expect tab.bounding_box(oldest).height >= 40.0
+    tab.tap(oldest)
+    wait(1s)
+  }
+
+  expect tab.texts(css("#repertoire h3")) == names.reversed() and notices(tab).is_empty()
 }

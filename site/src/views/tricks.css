@@ -30,3 +30,7 @@ p { margin: 0; color: var(--muted-foreground); font-size: 0.76rem; line-height: 
 .buttons { display: grid }
 .stale { color: #ffb070 }
 .requested { color: var(--primary-foreground); background: var(--primary) }
+
+/* The notices that offer Undo lie over the last cards, so there's room to scroll those clear. */
+.undoable #repertoire { padding-bottom: var(--notices-height) }
+.undoable button { scroll-margin-bottom: calc(var(--notices-height) + 1rem) }

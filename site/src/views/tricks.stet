@@ -22,7 +22,7 @@ pub view Tricks() {
   live practicing = saved.memory.practicing()
   live repertoire = saved.memory.repertoire()
 
-  <div class="tricks" tabindex="-1">
+  <div class="tricks" class.undoable={offer_undo.running} tabindex="-1">
     if not @practicing.is_empty() {
       <h2>"Practicing " <small>"{@practicing.size} to sleep on"</small></h2>
       <ul id="practicing">
