@@ -23,6 +23,11 @@ with Speaker = WebAudio {}
 claim before saved.forget(_) { dialog.confirm returned true }
 claim before Memory.forget { dialog.confirm returned true }
 
+// Undo brings back only what a Forget took from the save, and uses that up as it does.
+claim never uses Memory.forget except [saved.forget]
+claim never uses Memory.undo_forget except [saved.undo_forget]
+claim before saved.undo_forget(_) { toasts.show_with_button returned true }
+
 // Applause is saved only for the move that earned it.
 claim before Memory.applaud(_, move) {
   any Bird.take_applause returned earned { earned == move }

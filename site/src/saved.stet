@@ -29,7 +29,8 @@ pub fn applaud(move: Move) { change(it => it.applaud(move)) }
 
 pub fn forget(move: Move) -> Forgotten? { change(it => it.forget(move)) }
 
-pub fn undo_forget(forgotten: Forgotten) { change(it => it.undo_forget(forgotten)) }
+// This uses up `forgotten`.
+pub fn undo_forget(take forgotten: Forgotten) { change(it => it.undo_forget(forgotten)) }
 
 pub fn nap() -> List<Move> { change(it => it.nap()) }
 

@@ -18,8 +18,9 @@ pub type Count = Int where 1 <= it <= highest_count
 pub data Trick { name: Text = "", cheers: Count = 1, is_learned: Bool = false }
 pub Trick is Json
 
-// A move as it was when it was forgotten. Other files can get one only from `forget`.
-pub type Forgotten { pub readonly move: Move, pub readonly trick: Trick }
+// A move as it was when it was forgotten. Other files can get one only from `forget`, and can't
+// copy it, so each Forget gives one chance to undo it.
+pub unique type Forgotten { pub readonly move: Move, pub readonly trick: Trick }
 
 pub type Memory {
   pub readonly tricks: Map<Move, Trick> = Map(),
@@ -196,7 +197,7 @@ pub fn Memory.come_back(edit self, now: Moment) -> List<Move> {
 }
 
 // Returns what it takes to undo this, or none if the move wasn't kept.
-pub fn Memory.forget(edit self, move: Move) -> ignorable Forgotten? {
+pub fn Memory.forget(edit self, move: Move) -> Forgotten? {
   claim every other: Move {
     @tricks.get(other) == if other == move { none } else { (old @tricks).get(other) }
   }
@@ -212,6 +213,25 @@ pub fn Memory.forget(edit self, move: Move) -> ignorable Forgotten? {
 // Brings a move back as the newest. If it has been kept again meanwhile, it also has what it has
 // earned since.
 pub fn Memory.undo_forget(edit self, forgotten: Forgotten) {
+  claim every other: Move {
+    other == forgotten.move or @tricks.get(other) == (old @tricks).get(other)
+  }
+
+  claim @tricks.keys()
+    == (old @tricks).keys().filter(other => other != forgotten.move) + [forgotten.move]
+  claim @visit == old @visit and @last_danced == old @last_danced
+
+  // It has all the applause and learning that it had, then and since, and no more.
+  claim @cheers_for(forgotten.move)
+    == min(forgotten.trick.cheers + old @cheers_for(forgotten.move), highest_count)
+  claim @has_learned(forgotten.move)
+    == (forgotten.trick.is_learned or old @has_learned(forgotten.move))
+
+  // It's just as it was, unless it has been kept again, or another move has taken its name.
+  claim @tricks.get(forgotten.move) == forgotten.trick or any other, rival in old @tricks {
+    other == forgotten.move or rival.name == forgotten.trick.name
+  }
+
   (move, then) = (forgotten.move, forgotten.trick)
   is_name_free = not @tricks.has(move) and not @tricks.any((_, other) => other.name == then.name)
   trick = Trick {
@@ -221,7 +241,10 @@ pub fn Memory.undo_forget(edit self, forgotten: Forgotten) {
   }
 
   @tricks.retain((other, _) => other != move)
+  spec others = @tricks.keys()
+  prove others == (old @tricks).keys().filter(other => other != move)
   @tricks[move] = trick
+  prove @tricks.keys() == others + [move]
 }
 
 fn Memory.learn(edit self, moves: [Move]) {

@@ -55,7 +55,7 @@ test "a move takes the first name that's free, and goes by it from before it's k
   expect memory.name_of(fans_then_flaps) == "{sunburst} No. 2"
   memory.applaud(fans_then_flaps)
   expect memory.name_of(third_sunburst) == "{sunburst} No. 3"
-  memory.forget(fans_then_hops)
+  _ = memory.forget(fans_then_hops)
   memory = read_whole(json.encode(memory)) else panic("it should read back")
   expect memory.name_of(third_sunburst) == sunburst
   for move in [fans_then_hops, third_sunburst] { memory.applaud(move) }
@@ -193,7 +193,9 @@ test "a memory agrees with a plain list of cards, though it's saved after every 
         forgotten = memory.forget(four_moves[sample])
         place = cards.find_where(card => card.move == four_moves[sample])
         expect (forgotten is none) == (place is none)
-        if forgotten is some(undo) and place is some(at) { notices.push((undo, cards.remove(at))) }
+        if place is some(at) {
+          notices.push((forgotten else panic("it was kept"), cards.remove(at)))
+        }
       }
       :undo(pick) => if not notices.is_empty() {
         (forgotten, card) = notices.remove(Int(pick) % notices.size)

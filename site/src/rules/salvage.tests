@@ -5,14 +5,14 @@ fn three_tricks() -> Memory {
   memory.applaud(twirl_and_hop)
   memory.note_dancing(Moment.epoch())
   _ = memory.come_back(Moment.epoch() + 1h)
-  memory.forget(fanned_bows)
+  _ = memory.forget(fanned_bows)
   memory.applaud(fanned_bows)
   memory.note_dancing(Moment.epoch() + 2h)
   memory
 }
 
 fn without(take memory: Memory, moves: [Move]) -> Memory {
-  for move in moves { memory.forget(move) }
+  for move in moves { _ = memory.forget(move) }
   memory
 }
 

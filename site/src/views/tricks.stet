@@ -96,11 +96,12 @@ action ask_to_forget(move: Move) {
     is_destructive: true,
   ) {
     // Another tab may have forgotten it while the question was open.
-    if saved.forget(move) is some(forgotten) { offer_undo(forgotten) }
+    forgotten = saved.forget(move) else return
+    offer_undo(take forgotten)
   }
 }
 
-action offer_undo(forgotten: Forgotten) {
+action offer_undo(take forgotten: Forgotten) {
   overlap if running
 
   notice = "{saved.name} forgot the {forgotten.trick.name}."
