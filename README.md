@@ -36,8 +36,8 @@ On a touch screen, only Applaud and Ask work while another finger is on a pad, a
 
 ### Undoing a Forget
 
-- A move is forgotten, and saved so, as soon as you confirm. Each Forget has its own notice, in that tab alone, and they can be undone in any order. A notice stays longer while it's pointed at or has the focus, and goes when it's used or dismissed, or the page is reloaded. If another tab forgot the move while the question was open, only that tab has a notice.
-- Undo brings the move back to the top of its list, with the name and the applause that it had as it was forgotten, and learned only if it was then. That's saved at once. No other move changes, and the bird takes no notice.
+- A move is forgotten, and saved so, as soon as you confirm. Each Forget has its own notice, in that tab alone, and they can be undone in any order. A notice stays longer while it's pointed at or has the focus, and goes when it's used or dismissed, or the page is reloaded. If another tab forgot the move while the question was open, only that tab has a notice. Notices that pile up can be scrolled.
+- Undo brings the move back to the top of its list as it was when it was forgotten: with its name and applause, and learned or still being practiced. That's saved at once. No other move changes, and the bird takes no notice.
 - If another move has taken its name meanwhile, that one keeps it, and the move that comes back takes the first that's free.
 - If the move itself has been applauded meanwhile, and so is kept again, it keeps the name that it has now. The old applause is added to the new, and it's learned if it was then or is now. That way Undo renames nothing that's kept, and loses no applause.
 
@@ -89,6 +89,12 @@ The proofs are about calls that return, and don't rule out a panic. Those about 
 - Proved: of the changes that the memory allows, only forgetting loses a move or its applause. That leaves the other moves alone, and the page asks first.
 - Only tested: that the page speaks a refusal, saves earned applause exactly once, stops the tune for a nap, teaches moves only after a whole nap or a rest, and forgets the move that it asked about.
 - Only tested: the times and the 16 beats that "How to play" gives, which move wins a tie, the pull of applause on new inventions, and that a tune gets more of the repertoire than drums do. So are noticing a rest, saving, and that the page never replaces the whole memory, unless the save is damaged.
+
+**Undo brings back only a move that was forgotten, and only once. It never changes or loses another move.**
+- Proved: forgetting hands over the move just as it was kept, and nothing if it wasn't. The page undoes only after a notice's button has been pressed.
+- Checked by the compiler: Undo needs what a Forget handed over, which the page can't make up or copy, and uses it up.
+- Proved: Undo makes that move the newest, and leaves every other just as it is, in the same order. The move is just as it was, unless it has been kept again or its name has been taken. Even then it has the applause of both times and no more, up to 999,999, and is learned just if it was then or is now.
+- Only tested: the notice and how long it stays, that a move whose name was taken gets the first free one, that the bird takes no notice, and that Undo changes the newest save, which other tabs then see.
 
 **A move that can be read is never lost because another one is damaged.**
 - Proved: every move that was read from the save is kept, with its applause and whether it's learned. Of two entries for one move, that's the first.
