@@ -51,19 +51,20 @@ If a save is damaged, only the moves that can't be read are left out, and none i
 
 ## The rules that it keeps
 
-The proofs are about calls that return, and don't rule out a panic. Those about the whole page also assume that it runs as Stet's experimental model says.
+The proofs are about calls that return, and don't rule out a panic. Those about the whole page also assume that it runs as Stet's experimental model says. The times that "How to play" gives are only tested, and so are the 16 beats before a nap and the two moves that it teaches.
 
 **It predicts beats only from sounds already played.** A tune's notes are queued a quarter of a second early, and earlier if the speaker lags, so there's a future to peek at.
 - Proved of the whole page: each sound is queued for the bird with the time that the speaker was given, and the bird is only moved on to the time of a frame that has come.
-- Proved: nothing that's queued for later makes any difference to the bird, and a sound leaves the queue just as it's played. The ear makes up no sound, and shifts none in time. Silence can take its idea of the pulse away but never alter it, and until its fourth doubt in a row, a sound only adjusts that idea.
-- Only tested: that it finds the right pulse, how far an adjustment goes, how soon it follows a change, and when it lets a pulse go. So are the queuing of every note, the times of taps and frames, the sum that says when the speaker starts a note, and that a tune's notes are timed for when the speaker can sound them, given the lag and the state that the browser reports.
+- Proved: nothing that's queued for later makes any difference to the bird, and a sound leaves the queue just as it's played. The bird makes up no sound, and shifts none in time. Silence can make it lose the pulse, but never gives it a different one.
+- Only tested: that it finds the right pulse, that a surprise takes time to follow, and when it lets a pulse go.
+- Only tested: that every note is queued, that taps and frames have the right times, and that the speaker sounds a tune's note at the time that the bird was given.
 - Nothing checks that the browser reports its lag truly, or the few lines that copy that report from it. The bird still hears the notes that were already queued when the audio was suspended, and it hears a tap as it's made, however late the speaker is.
 
 **It chooses moves that its body can finish at the estimated tempo.** The time that each gesture needs is given by the table in body.stet.
-- Proved: it starts only moves that fit its estimate at that moment. However the tempo then changes, the pace that's handed to the drawing leaves each swing its time, and fills the step with whole swings. That's the pace with the least strain, at the tempo for which the move was chosen. Keeping time may stop in mid-swing, when a count that's new brings the one sooner.
-- Proved: what it invents fits the tempo. With a count it lasts whole bars, and it has no step of four beats in 3, and none of three otherwise.
+- Proved: it starts only moves that fit its estimate at that moment. However the tempo then changes, no swing is rushed, and each step is filled with whole swings. Each part takes the pace that strained it least when the move was chosen. Keeping time may stop in mid-swing, when a count that's new brings the one sooner.
+- Proved: a move that's invented for a count lasts whole bars of it. It has no step of four beats in 3, and none of three otherwise.
 - Checked as it runs: each idea for a move is checked as it's chosen, and the bird just keeps time if one fails.
-- Only tested: that its ideas pass that check, that it does invent three-beat steps, that it favors kept moves of whole bars, that the least strain is the nearest to a part's own speed, that the drawing follows the pace, and the top tempo on each card.
+- Only tested: that it invents for the count that it has heard, that its ideas pass that check, that it does invent three-beat steps, that it favors kept moves of whole bars, that the least strain is the nearest to a part's own speed, that the drawing follows the pace, and the top tempo on each card.
 
 **Every learned move lasts a whole number of beats.**
 - Proved: a move has from 1 to 12 whole beats. The bird goes through them one at a time, with no gap, and just after the last it begins another move, or keeps time. Only losing the pulse, a nap, or a page that's 1.2 seconds late for a beat can cut a move short.
@@ -72,10 +73,10 @@ The proofs are about calls that return, and don't rule out a panic. Those about 
 - Checked as it runs, and tested: a saved move with a fraction of a beat is refused.
 
 **While it has a count, the bird begins a move only on a beat that it then takes for a one.**
-- Proved: of its pulse's beats, the nearest to the start of each move is a one. Keeping time always ends at a one.
+- Proved: each move begins within half a beat of what the bird takes for a one. Each spell of keeping time stops when a one comes, though another may follow.
 - Proved: after a move that it hasn't learned, only a request begins before it has kept time for three beats, or for four with no count.
 - Proved: finding, changing or losing a count never cuts a move short. Losing the pulse and lying down still do, and the count goes with them.
-- Only tested: that it does begin a move on the first one that it may, and how soon it's back on the one after a change of tempo.
+- Only tested: that its ones are the beats with the Boom, that it does begin a move on the first one that it may, and how soon it's back on the one after a change of tempo.
 
 **The count comes only from sounds already played, and never from knowing the tune.**
 - Proved: only a Boom that has been played can give it a count, or change it. The same sounds give the same count whether or not they're a tune, and whatever the bird has learned. A note reaches it as a Boom just if it's the bass drum.
@@ -84,17 +85,19 @@ The proofs are about calls that return, and don't rule out a panic. Those about 
 
 **Applause preserves, repetition bores, and rest makes things stick.**
 - Proved: applause goes to the latest move that there's been time to react to, and the bird takes it once for a performance. The page saves it for no other move. It adds one to that move's count, up to 999,999, changes no other move, and teaches nothing.
-- Proved: the bird never begins a move that has been three of its last eight since it rested, though it can always just keep time, which earns no applause and has no part in boredom. When a move ends, it grants a waiting request, unless that's too fast, boring or forgotten. With a count, that waits for the first one at which no move is under way. If it's too fast or boring, it reports that reason as it drops the request, and it reports none at any other time.
-- Proved: a nap rests the bird only if it runs its course, and any drum or note that reaches the bird after the first second ends it, unless it was already on its way when the nap began. Such a sound never ends it. A nap teaches the two most applauded of the moves being practiced, or all if there are fewer, and a full rest teaches every kept move. Each reports just the moves that it taught, and adds no applause.
+- Proved: the bird never begins a move that has been three of its last eight since its boredom was cleared. It can always just keep time, which earns no applause and has no part in boredom.
+- Proved: when a move ends, the bird grants a waiting request, unless that's too fast, boring or forgotten. With a count, it waits for the first one at which no move is under way. If the request has become too fast or boring, it gives that reason once, as it drops it.
+- Proved: a nap rests the bird only if it runs its course, and any drum or note that reaches the bird after the first second ends it, unless it was already on its way when the nap began. Such a sound never ends it. A nap teaches the most applauded of the moves being practiced, and a full rest teaches every kept move. Each reports just the moves that it taught, and adds no applause.
 - Proved: of the changes that the memory allows, only forgetting loses a move or its applause. That leaves the other moves alone, and the page asks first.
 - Only tested: that the page speaks a refusal, saves earned applause exactly once, stops the tune for a nap, teaches moves only after a whole nap or a rest, and forgets the move that it asked about.
-- Only tested: the times and the 16 beats that "How to play" gives, which move wins a tie, the pull of applause on new inventions, and that a tune gets more of the repertoire than drums do. So are noticing a rest, saving, and that the page never replaces the whole memory, unless the save is damaged.
+- Only tested: which move wins a tie, the pull of applause on new inventions, and that a tune gets more of the repertoire than drums do. So are noticing a rest, saving, and that the page never replaces the whole memory, unless the save is damaged.
+- Neither proved nor tested: that applause doesn't clear boredom, and that a waiting request outlasts a nap.
 
 **Undo brings back only a move that was forgotten, and only once. It never changes or loses another move.**
 - Proved: forgetting hands over the move just as it was kept, and nothing if it wasn't. The page undoes only after a notice's button has been pressed.
-- Checked by the compiler: Undo needs what a Forget handed over, which the page can't make up or copy, and uses it up.
+- Checked by the compiler: each Undo needs a Forget of its own.
 - Proved: Undo makes that move the newest, and leaves every other just as it is, in the same order. The move is just as it was, unless it has been kept again or its name has been taken. Even then it has the applause of both times and no more, up to 999,999, and is learned just if it was then or is now.
-- Only tested: the notice and how long it stays, that a move whose name was taken gets the first free one, that the bird takes no notice, and that Undo changes the newest save, which other tabs then see.
+- Only tested: that one Undo changes the save just once, so that the applause isn't doubled. So are the notice and how long it stays, that a move whose name was taken gets the first free one, that the bird takes no notice, and that Undo changes the newest save, which other tabs then see.
 
 **A move that can be read is never lost because another one is damaged.**
 - Proved: every move that was read from the save is kept, with its applause and whether it's learned. Of two entries for one move, that's the first.
