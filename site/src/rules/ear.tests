@@ -236,3 +236,40 @@ test "the count and its Booms go with the pulse, whether that's lost or traded" 
 
   expect ear.bar() is none and (ear.belief?.counter.booms.size else 0) <= 1
 }
+
+// Plays a stroke on each beat from 1,000 ms on, with a Tik two thirds of the way to the next.
+fn swing(edit ear: Ear, rhythm: Str, tempo: Int) {
+  for beat, letter in rhythm.bytes {
+    at = 1000 + 60_000 * beat / tempo
+    tik = Sound { at: at + 40_000 / tempo, weight: 8 }
+    ear.listen([stroke(letter, at), tik], tik.at)
+  }
+}
+
+test "eight swung bars give the tempo and the count, with the ones on the Booms" {
+  (bar, tempo) = (each("BTDT", "BTT"), each(70, 100, 125, 130, 155, 180))
+  var ear = Ear()
+  swing(edit ear, bar.repeat(8), tempo)
+  expect ear.pulse()?.beats_a_minute() == tempo and ear.bar() == bar.size
+  expect ear.beats_to_one(1000 + 60_000 * 8 * bar.size / tempo) == 0
+}
+
+test "a swing on one drum has its beats on the strokes that begin the long gaps" {
+  var ear = Ear()
+  for at in 0..20_000 by 750 {
+    ear.listen([stroke('D', at), stroke('D', at + 500)], at + 500)
+  }
+
+  expect ear.pulse() == Pulse { period: 750, anchor: 19_500 } and ear.bar() is none
+}
+
+test "a waltz with a rest in it is too slow to be a swing" {
+  (long, short, tempo) = each((800, 400, 150), (667, 333, 180), (600, 300, 200))
+  var ear = Ear()
+  for bar in 0..10 {
+    at = bar * (long + short)
+    ear.listen([stroke('B', at), stroke('T', at + long)], at + long)
+  }
+
+  expect ear.pulse()?.beats_a_minute() == tempo and ear.bar() == 3
+}
