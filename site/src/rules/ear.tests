@@ -273,3 +273,53 @@ test "a waltz with a rest in it is too slow to be a swing" {
 
   expect ear.pulse()?.beats_a_minute() == tempo and ear.bar() == 3
 }
+
+type SwungTempo = Int where 70 <= it <= 180
+type Hand = exact | unsteady | lurching
+
+// How late a stroke is. A lurching hand is always as far out as an unsteady one can be.
+fn Hand.error(self, edit rng: random.Rng) -> Int {
+  match self {
+    :exact => 0
+    :unsteady => rng.between(-15, 15)
+    :lurching => 30 * rng.below(2) - 15
+  }
+}
+
+test "whatever came before, a swing ends with the drummer's own beats and ones" (
+  tempo: SwungTempo,
+  bar: Bar,
+  hand: Hand,
+  before: Period?,
+  seed: u8,
+) {
+  set_time_limit(2m)
+  var rng = random.new(seed), ear = Ear()
+  if before is some(period) { drum(edit ear, List.filled(6, period)) }
+
+  // The strokes between the beats may be lighter than those on them, or heavier.
+  (start, on_weight, off_weight) = (ear.now + 400, rng.between(8, 10), rng.between(8, 10))
+  for beat in 0..10 * bar {
+    at = start + 60_000 * beat / tempo
+    on = Sound { at: at + hand.error(edit rng), weight: on_weight, is_boom: beat % bar == 0 }
+    off = Sound { at: at + 40_000 / tempo + hand.error(edit rng), weight: off_weight }
+    ear.listen([on, off], off.at)
+    if beat < 9 * bar { continue }
+
+    next = start + 60_000 * (beat + 1) / tempo
+    pulse = ear.pulse() else panic("there's no pulse at beat {beat}")
+    expect (pulse.beats_a_minute() - tempo).abs() <= if hand == :exact { 0 } else { 2 }
+    expect (pulse.beat_after(at + pulse.period / 2) - next).abs() <= 30
+    expect ear.bar() == bar and ear.beats_to_one(at) == (-beat).floor_mod(bar)
+  }
+}
+
+test "a straight rhythm that's long, short, long, short for a while keeps its pulse" {
+  half_beats = each("21212", "12121", "2121212122", "21212121211")
+  gaps = half_beats.bytes.map(digit => 250 * Int(digit - '0'))
+  var ear = after_drumming(gaps, 4)
+  for gap in gaps {
+    drum(edit ear, [gap])
+    expect ear.pulse()?.period == 500
+  }
+}
