@@ -18,6 +18,16 @@ Tap rhythms for a cockatoo that finds the beat, invents moves, and develops a st
 
 On a touch screen, only Applaud and Ask work while another finger is on a pad, apart from the pads themselves.
 
+### Swing
+
+From 70 to 180 beats a minute, when sounds come long, short, long, short, and the long gap is twice the short, each pair is one beat, which begins with the long gap. The Booms then count as usual.
+
+- It takes six such beats in a row to notice a swing, with each gap right to within 36 ms, and about two more to change the bird's mind. Until then it may have another tempo. With strokes that are up to 15 ms early or late, its tempo may be 2 beats a minute out.
+- A missed or stray stroke doesn't end a swing. That takes five seconds without three swung beats in a row.
+- The rule goes by the gaps alone, so it holds even if the drummer meant something else, such as bars of 3 that are each split into two swung halves.
+- The range has a little slack, to 69 and 187. Anything slower is no swing, so a waltz with a rest on its second beat stays in 3.
+- Other uneven rhythms have no rule, and may be misheard. Straight half beats at 100 beats a minute or slower are taken for beats, which doubles the tempo.
+
 ### Counting
 
 - Only a Boom within a sixth of a beat of one of the bird's beats counts, even if another sound comes with it. Any other is ignored, and so are those from before it found the pulse. Two on the same beat count as one.

@@ -2,6 +2,7 @@
 import ./beat_finder { Sound, adjust, agreement, best_pulse }
 import ./counter { Bar, Counter }
 import ./pulse { Pulse }
+import ./swing { Swing }
 
 // The bird won't guess at a pulse from fewer sounds than this, and doubts one that it already has.
 pub const sounds_needed = 4
@@ -28,6 +29,7 @@ pub type Ear {
   pub readonly now: Int = 0,
   pub readonly sounds: List<Sound> = [],
   pub readonly belief: Belief? = none,
+  swing: Swing = Swing(),
 }
   // Nothing that the bird has heard is still to come.
   claim every sound in @sounds { sound.at <= @now }
@@ -171,7 +173,8 @@ fn Ear.hear(edit self, sound: Sound) {
 
   @sounds.retain(earlier => sound.at - earlier.at <= span_ms)
   @sounds.push(sound)
-  @belief = reconsider(@belief, @sounds)
+  @swing.hear(sound.at)
+  @belief = reconsider(@belief, @swing.without_offbeats(@sounds))
 }
 
 // Weighs the pulse that the bird believes in against the best one that it could find afresh.

@@ -323,3 +323,23 @@ test "a straight rhythm that's long, short, long, short for a while keeps its pu
     expect ear.pulse()?.period == 500
   }
 }
+
+test "a missed or stray stroke leaves a swing's pulse and count as they were" {
+  (tempo, slip) = (each(70, 100, 180), each("missed", "stray", "straight"))
+  var ear = Ear()
+  for beat in 0..40 {
+    (at, period) = (60_000 * beat / tempo, 60_000 / tempo)
+    tiks: List<Int> = match if beat == 26 { slip } else { "" } {
+      "missed" => []
+      "stray" => [period / 3, 2 * period / 3]
+      "straight" => [period / 2]
+      else => [2 * period / 3]
+    }
+
+    sounds = tiks.map(late => Sound { at: at + late, weight: 8 })
+    ear.listen([stroke("BTDT"[beat % 4], at)] + sounds, at + 2 * period / 3)
+    if beat < 24 { continue }
+    expect ((ear.pulse()?.beats_a_minute() else 0) - tempo).abs() <= 2
+    expect ear.beats_to_one(at) == (-beat).floor_mod(4)
+  }
+}
