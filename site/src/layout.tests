@@ -88,3 +88,51 @@ test "on a narrow stage, the heading, name and dots of a move are clear of the e
 
   expect_billing_to_fit(tab)
 }
+
+// This takes in each side of every width at which the layout changes.
+const widths = [320, 344, 359, 360, 390, 480, 639, 640, 768, 999, 1000, 1280]
+
+// The panels are no wider than the screen, and hold all that's in them. Pictures may be cropped,
+// and a field scrolls its own text.
+fn expect_panels_to_fit(tab: BrowserTab, panels: [Str], width: Int) {
+  expect not tab.overflows_horizontally(css("html"))
+  for panel in panels {
+    boxes = tab.bounding_boxes(css(panel))
+    expect boxes.all(box => box.x >= 0.0 and box.x + box.width <= F64(width))
+    contents = "{panel} :not(svg *, .stage > svg, .sr-only)"
+    for inner in tab.bounding_boxes(css(contents)) { expect boxes.any(box => holds(box, inner)) }
+    expect not tab.overflows_horizontally(css("{contents}:not(svg, input)"))
+  }
+}
+
+test "from 320 pixels up, everything fits its panel and the screen, even with the longest words" {
+  set_time_limit(5m)
+  save = save_with_long_move()
+    .replace(`"visit":1`, `"visit":999999`)
+    .replace(`"cheers":1`, `"cheers":999999`)
+  tab = open_narrow(320, each(true, false), save)
+  tab.type("Your bird's name", "W".repeat(14))
+  tab.click("Wattle Waltz")
+  expect becomes_true(20s, () => shown_count(tab) == "in 3")
+  ask_and_wait(tab, long_name)
+
+  panels = [".page > header", ".stage", ".hearing", ".pad", ".profile", ".jukebox", ".trick"]
+  for width in widths {
+    tab.resize(width, 800)
+    expect_panels_to_fit(tab, panels, width)
+    expect_billing_to_fit(tab)
+  }
+
+  for (button, panel) in [
+    ("Forget {long_name}", "dialog[open]"),
+    ("Forget it", ".toast"),
+    ("How it works", "dialog[open]"),
+  ] {
+    tab.click(button)
+    wait(1s)
+    for width in widths {
+      tab.resize(width, 1400)
+      expect_panels_to_fit(tab, [panel], width)
+    }
+  }
+}
