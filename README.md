@@ -16,6 +16,8 @@ Tap rhythms for a cockatoo that finds the beat, invents moves, and develops a st
 - **Ask for a move** from its card. The bird refuses if the music is too fast for it, or if it's bored, because that has been three of its last eight moves. If it has agreed, and the music then turns out to be too fast, it says so once, as it drops the request. It says nothing if the move has been forgotten, or if another has been asked for in its place.
 - **Forget a move** from its card. The page asks first, and then a notice offers Undo for 15 seconds. F8 takes the focus to the newest Undo.
 
+The page fits screens from 320 pixels wide. A phone is best held upright, since on its side there's no room for both the bird and the pads.
+
 On a touch screen, only Applaud and Ask work while another finger is on a pad, apart from the pads themselves.
 
 ### Swing

@@ -30,6 +30,9 @@ h1, h2, h3 { font-family: var(--font-heading); letter-spacing: 0 }
   html { scroll-padding-top: calc(var(--narrow-stage-height) + 16px) }
 }
 
+/* A notice has the bird's name in it, which may be too long for a line. */
+.toast { overflow-wrap: anywhere }
+
 /* Notices that offer Undo can pile up, so they scroll, and stay clear of the next question. The
    widget has inline styles to override. */
 :root:has(.undoable) .toasts { max-height: var(--notices-height) !important; overflow-y: auto !important; scrollbar-width: thin }

@@ -93,13 +93,14 @@ test "on a narrow stage, the heading, name and dots of a move are clear of the e
 const widths = [320, 344, 359, 360, 390, 480, 639, 640, 768, 999, 1000, 1280]
 
 // The panels are no wider than the screen, and hold all that's in them. Pictures may be cropped,
-// and a field scrolls its own text.
+// a field scrolls its own text, and an open dialog takes in the list of notices, which isn't its
+// own.
 fn expect_panels_to_fit(tab: BrowserTab, panels: [Str], width: Int) {
   expect not tab.overflows_horizontally(css("html"))
   for panel in panels {
     boxes = tab.bounding_boxes(css(panel))
     expect boxes.all(box => box.x >= 0.0 and box.x + box.width <= F64(width))
-    contents = "{panel} :not(svg *, .stage > svg, .sr-only)"
+    contents = "{panel} :not(svg *, .stage > svg, .sr-only, .toasts)"
     for inner in tab.bounding_boxes(css(contents)) { expect boxes.any(box => holds(box, inner)) }
     expect not tab.overflows_horizontally(css("{contents}:not(svg, input)"))
   }
@@ -124,13 +125,15 @@ test "from 320 pixels up, everything fits its panel and the screen, even with th
   }
 
   for (button, panel) in [
+    ("How it works", "dialog[open]"),
+    ("Let's dance", ".tricks"),
     ("Forget {long_name}", "dialog[open]"),
     ("Forget it", ".toast"),
-    ("How it works", "dialog[open]"),
   ] {
     tab.click(button)
     wait(1s)
     for width in widths {
+      // In a shorter window the guide scrolls, as it should.
       tab.resize(width, 1400)
       expect_panels_to_fit(tab, [panel], width)
     }

@@ -13,7 +13,7 @@ text { fill: var(--muted-foreground); font-size: 12px }
 
 .paces { display: grid; align-content: center; gap: 2px; margin: 0; padding: 0 12px 0 18px; font-size: 0.82rem }
 .paces:has([data-part=wings]) { line-height: 1.25 }
-.paces li { display: grid; grid-template-columns: 2.4rem 52px 5.2rem; align-items: center; gap: 8px; margin: 0 }
+.paces li { display: grid; grid-template-columns: 2.6rem 52px 5.2rem; align-items: center; gap: 8px; margin: 0 }
 .paces b { color: var(--part) }
 .paces path { stroke: var(--border); stroke-width: 3; stroke-linecap: round }
 .paces circle { fill: var(--part) }

@@ -1,9 +1,11 @@
-.profile { display: grid; gap: 6px; padding: 10px 14px 12px; border-radius: 16px; background: var(--card) }
+.profile { display: grid; grid-template-columns: minmax(0, 1fr); gap: 6px; padding: 10px 14px 12px; border-radius: 16px; background: var(--card) }
 header, label { display: flex; align-items: center; justify-content: space-between; gap: 6px; color: var(--muted-foreground) }
+label { min-width: 0 }
 small { white-space: nowrap }
 
 input {
   width: auto;
+  min-width: 0;
   max-width: 13rem;
   margin-left: -4px;
   padding: 0 4px;

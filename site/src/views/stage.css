@@ -3,7 +3,10 @@
 .performer { will-change: transform }
 .thought { fill: #fff6ec; font: italic 700 54px var(--font-heading) }
 
-.guess { position: absolute; top: 16px; left: 22px; display: grid; margin: 0 }
+/* The tempo and the move share a row, so that the move wraps before it can reach the tempo. */
+.headlines { position: absolute; inset: 0 0 auto; display: flex; align-items: start; gap: 8px }
+
+.guess { flex: none; display: grid; margin: 16px 0 0 22px }
 .guess strong { font: 700 2.8rem/1 var(--font-heading); font-variant-numeric: lining-nums tabular-nums }
 .count { margin-left: 0.15em; font: 700 1.4rem/1 var(--font-heading); font-variant-numeric: lining-nums; white-space: nowrap }
 .guess small { color: var(--primary); font: italic 1.1rem var(--font-heading) }
@@ -28,7 +31,7 @@ g:nth-child(even) > .heart { fill: #ffb3c1 }
 @media (width < 1000px) {
   .stage { flex: none; height: var(--narrow-stage-height) }
   .stage > svg { height: calc(100% - 22px); overflow: visible }
-  .guess { top: 12px; left: 14px }
+  .guess { margin: 12px 0 0 14px }
   .guess strong { font-size: 2rem }
   .count { font-size: 1.15rem }
 }

@@ -25,8 +25,10 @@ pub view Stage() {
       if speech.remark is some(remark) { <Bubble words={remark.words}/> }
     </svg>
     <p class="sr-only" role="status">{speech.remark?.words else ""}</p>
-    if not @is_napping { <Guess/> }
-    if perch.bird.dance is some(dance) { <Billing dance={dance}/> }
+    <div class="headlines">
+      if not @is_napping { <Guess/> }
+      if perch.bird.dance is some(dance) { <Billing dance={dance}/> }
+    </div>
     <Caption/>
   </section>
 }
