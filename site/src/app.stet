@@ -4,7 +4,7 @@ import widgets/toasts
 import widgets/tooltips
 import ./keys
 import ./music/air { Air }
-import ./music/speaker { AudioReport, BrowserReport, Speaker, WebAudio }
+import ./music/speaker { AudioDevice, BrowserAudio, Speaker, WebAudio }
 import ./perch
 import ./rules/bird { Bird }
 import ./rules/memory { Memory }
@@ -17,7 +17,7 @@ import ./views/records { Records }
 import ./views/stage { Stage }
 import ./views/tricks { Tricks }
 
-with AudioReport = BrowserReport {}
+with AudioDevice = BrowserAudio {}
 with Speaker = WebAudio {}
 
 claim before saved.forget(_) { dialog.confirm returned true }

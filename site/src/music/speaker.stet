@@ -12,30 +12,64 @@ pub port Speaker {
   earliest(now: Int) -> Int?
 }
 
-// What the browser says of its audio. It's a port so that a test can suspend that, or make it lag.
-pub port AudioReport {
+// The browser's audio. It's a port so that a test can suspend that, or make it lag or tick
+// coarsely.
+pub port AudioDevice {
   // There's none if the browser has no Web Audio.
   read() -> (AudioContextState, Reading)?
+
+  // Asks for the audio to run, which the browser may refuse.
+  wake()
+
+  // `time` is on the audio clock, which stands still while the audio is suspended.
+  start(note: Note, time: F64)
 }
+
+var clock = AudioClock()
 
 pub data WebAudio {}
 
 pub WebAudio is Speaker {
-  fn play(self, note: Note) { start(note) }
+  fn play(self, note: Note) {
+    (state, reading) = AudioDevice.read() else return
+    if state != :running { AudioDevice.wake() }
+    start(note, reading)
+  }
 
   fn earliest(self, now: Int) -> Int? {
-    (state, reading) = try AudioReport.read()
-    if state != :running { return none }
+    (state, reading) = try AudioDevice.read()
+    if state != :running {
+      AudioDevice.wake()
+      return none
+    }
+
     max(now, (1000.0 * (reading.page + reading.latency)).ceil().to_int_clamped())
   }
 }
 
-pub data BrowserReport {}
+fn start(note: Note, now: Reading) { AudioDevice.start(note, @clock.start_of(note.at, now)) }
 
-pub BrowserReport is AudioReport {
+pub data BrowserAudio {}
+
+pub BrowserAudio is AudioDevice {
   fn read(self) -> (AudioContextState, Reading)? {
-    Rig { context, .. } = try woken_rig()
+    Rig { context, .. } = try made_rig()
     (context.state, read_clocks(context))
+  }
+
+  fn wake(self) {
+    if made_rig() is some(Rig { context, .. }) { resume(context) }
+  }
+
+  fn start(self, note: Note, time: F64) {
+    Rig { context, volume, buffers } = made_rig() else return
+    source = AudioBufferSourceNode(
+      context,
+      buffer: buffers[Int(note.voice)],
+      playback_rate: note.playback_rate(),
+    )
+    source.connect(volume)
+    source.start(time)
   }
 }
 
@@ -43,8 +77,6 @@ data Rig { context: AudioContext, volume: GainNode, buffers: List<AudioBuffer> }
 
 // A browser allows sound only after a click or a key press, so this is made for the first note.
 var rig: Rig? = none
-
-var clock = AudioClock()
 
 fn set_up() -> Rig {
   context = AudioContext()
@@ -62,21 +94,9 @@ fn buffer_of(voice: Voice, context: AudioContext) -> AudioBuffer {
   buffer
 }
 
-fn woken_rig() -> Rig? {
+fn made_rig() -> Rig? {
   if @rig is none and window.supports("AudioContext") { @rig = set_up() }
-  if @rig is some(Rig { context, .. }) and context.state != :running { wake(context) }
   @rig
-}
-
-fn start(note: Note) {
-  Rig { context, volume, buffers } = woken_rig() else return
-  source = AudioBufferSourceNode(
-    context,
-    buffer: buffers[Int(note.voice)],
-    playback_rate: note.playback_rate(),
-  )
-  source.connect(volume)
-  source.start(@clock.start_of(note.at, read_clocks(context)))
 }
 
 fn read_clocks(context: AudioContext) -> Reading {
@@ -88,7 +108,7 @@ fn read_clocks(context: AudioContext) -> Reading {
 }
 
 // A phone suspends its audio for a call, or when its screen locks.
-action wake(context: AudioContext) {
+action resume(context: AudioContext) {
   restart if running
 
   // If the browser refuses, the next note asks again.
