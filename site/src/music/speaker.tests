@@ -1,6 +1,7 @@
 // These try the real WebAudio, and stand in only for the browser's audio.
 import test_tabs { css, wait }
 import ../visitor { arrive }
+import ./tunes { Tune }
 
 // The page's clock is at 10,000 ms.
 data Reported { state: AudioContextState, latency: F64 }
@@ -41,4 +42,54 @@ test "a tune waits for the lag that the browser reports, and hands over no note 
   expect (tab.count(css(".heard")) > 0) == is_running
   wait(2s)
   expect (tab.count(css(".heard")) > 0) == is_running
+}
+
+// Audio that behaves as Chromium's does. It fills a whole buffer at a time, so its clock jumps, and
+// a buffer begins to be heard `latency` later. Times are in seconds.
+data Device {
+  frames: Int = 512,
+  latency: F64 = 0.02,
+  running_since: F64? = none,
+  started: List<(Note, F64)> = [],
+}
+
+fn page_time() -> F64 { F64(Clock.monotonic_micros()) / 1e6 }
+
+fn Device.buffer(self) -> F64 { F64(@frames) / 48_000.0 }
+
+fn Device.audio_time(self) -> F64 {
+  since = @running_since else return 0.0
+  (((page_time() - since) / @buffer()).floor() + 1.0) * @buffer()
+}
+
+Device is AudioDevice {
+  fn read(self) -> (AudioContextState, Reading)? {
+    reading = Reading { page: page_time(), audio: @audio_time(), latency: @latency }
+    (if @running_since is none { :suspended } else { :running }, reading)
+  }
+
+  fn wake(edit self) {
+    if @running_since is none { @running_since = page_time() }
+  }
+
+  fn start(edit self, note: Note, time: F64) { @started.push((note, max(time, @audio_time()))) }
+}
+
+// Each note that has come out or is on its way, and when it's heard, in ms on the page's clock.
+fn Device.sounded(self) -> List<(Note, F64)> {
+  since = @running_since else return []
+  @started.map(((note, time)) => (note, 1000.0 * (since + time + @latency)))
+}
+
+test "with a large buffer, the Boogie's half beats are even from its third bar on"
+    with test_tabs, AudioDevice = Device { frames: each(2048, 4096), latency: 0.088 } {
+  set_time_limit(2m)
+  tab = arrive()
+  tab.click("Billabong Boogie")
+  wait(30s)
+  hats = AudioDevice.sounded().filter(((note, _)) => note.voice == :hat)
+  expect hats.size > 110 and tab.texts(css(".guess span")) == ["116 bpm in 4"]
+  for place in 17..hats.size {
+    expect (hats[place].1 - hats[place - 1].1 - 259.0).abs() <= 10.0
+  }
 }
