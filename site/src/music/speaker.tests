@@ -1,7 +1,9 @@
 // These try the real WebAudio, and stand in only for the browser's audio.
+import random
+import tasks
 import test_tabs { css, wait }
 import ../visitor { arrive }
-import ./tunes { Tune }
+import ./band { Band, Tempo }
 
 // The page's clock is at 10,000 ms.
 data Reported { state: AudioContextState, latency: F64 }
@@ -45,10 +47,12 @@ test "a tune waits for the lag that the browser reports, and hands over no note 
 }
 
 // Audio that behaves as Chromium's does. It fills a whole buffer at a time, so its clock jumps, and
-// a buffer begins to be heard `latency` later. Times are in seconds.
+// a buffer begins to be heard `latency` later. `speed` is its clock's, against the page's. Times
+// are in seconds.
 data Device {
   frames: Int = 512,
   latency: F64 = 0.02,
+  speed: F64 = 1.0,
   running_since: F64? = none,
   started: List<(Note, F64)> = [],
 }
@@ -59,7 +63,7 @@ fn Device.buffer(self) -> F64 { F64(@frames) / 48_000.0 }
 
 fn Device.audio_time(self) -> F64 {
   since = @running_since else return 0.0
-  (((page_time() - since) / @buffer()).floor() + 1.0) * @buffer()
+  (((page_time() - since) * @speed / @buffer()).floor() + 1.0) * @buffer()
 }
 
 Device is AudioDevice {
@@ -78,7 +82,7 @@ Device is AudioDevice {
 // Each note that has come out or is on its way, and when it's heard, in ms on the page's clock.
 fn Device.sounded(self) -> List<(Note, F64)> {
   since = @running_since else return []
-  @started.map(((note, time)) => (note, 1000.0 * (since + time + @latency)))
+  @started.map(((note, time)) => (note, 1000.0 * (since + time / @speed + @latency)))
 }
 
 test "with a large buffer, the Boogie's half beats are even from its third bar on"
@@ -91,5 +95,41 @@ test "with a large buffer, the Boogie's half beats are even from its third bar o
   expect hats.size > 110 and tab.texts(css(".guess span")) == ["116 bpm in 4"]
   for place in 17..hats.size {
     expect (hats[place].1 - hats[place - 1].1 - 259.0).abs() <= 10.0
+  }
+}
+
+type Quanta = Int where 1 <= it <= 128
+type Lag = Int where 0 <= it <= 500
+type Drift = Int where -20 <= it <= 20
+
+test "on any device, a tune sounds steady, and each note is heard at the time that the bird has" (
+  quanta: Quanta,
+  lag: Lag,
+  drift: Drift,
+  tempo: Tempo,
+  seed: u8,
+)
+    with AudioDevice = Device {
+      frames: 128 * quanta,
+      latency: F64(lag) / 1000.0,
+      speed: 1.0 + F64(drift) / 10_000.0,
+    } {
+  var rng = random.new(seed), band = Band(:boogie, 0), tune_clock = AudioClock()
+  while page_time() < 20.0 {
+    _ = tasks.sleep(1ms * rng.between(8, 100))
+    earliest = WebAudio {}.earliest(Clock.monotonic_micros() / 1000) else continue
+    (_, reading) = AudioDevice.read() else panic("this device always answers")
+    for note in band.upcoming_notes(earliest, tempo) {
+      AudioDevice.start(note, tune_clock.start_of(note.at, reading))
+    }
+  }
+
+  hats = AudioDevice.sounded().filter(((note, _)) => note.voice == :hat)
+  expect hats.size >= 38
+  for place, (note, heard_at) in hats {
+    expect (heard_at - F64(note.at)).abs() <= 5.0
+    if place > 0 {
+      expect (heard_at - hats[place - 1].1 - 30_000.0 / F64(tempo)).abs() <= 5.0
+    }
   }
 }
