@@ -43,7 +43,7 @@ pub WebAudio is Speaker {
       return none
     }
 
-    max(now, (1000.0 * (reading.page + reading.latency)).ceil().to_int_clamped())
+    max(now, (1000.0 * (reading.page + reading.longest_lag())).ceil().to_int_clamped())
   }
 }
 
@@ -100,11 +100,20 @@ fn made_rig() -> Rig? {
 }
 
 fn read_clocks(context: AudioContext) -> Reading {
+  page = window.performance.now() / 1000.0
   Reading {
-    page: window.performance.now() / 1000.0,
+    page,
     audio: context.current_time,
     latency: if context.supports("outputLatency") { context.output_latency } else { 0.0 },
+    buffer: if context.supports("baseLatency") { context.base_latency } else { 0.0 },
+    heard: audio_time_heard(context, page),
   }
+}
+
+fn audio_time_heard(context: AudioContext, page: F64) -> F64? {
+  if not context.supports("getOutputTimestamp") { return none }
+  stamp = context.get_output_timestamp()
+  (try stamp.context_time) + page - (try stamp.performance_time) / 1000.0
 }
 
 // A phone suspends its audio for a call, or when its screen locks.

@@ -53,6 +53,7 @@ data Device {
   frames: Int = 512,
   latency: F64 = 0.02,
   speed: F64 = 1.0,
+  says_what_is_heard: Bool = true,
   running_since: F64? = none,
   started: List<(Note, F64)> = [],
 }
@@ -68,7 +69,18 @@ fn Device.audio_time(self) -> F64 {
 
 Device is AudioDevice {
   fn read(self) -> (AudioContextState, Reading)? {
-    reading = Reading { page: page_time(), audio: @audio_time(), latency: @latency }
+    reading = Reading {
+      page: page_time(),
+      audio: @audio_time(),
+      latency: @latency,
+      buffer: @buffer(),
+      heard: if @says_what_is_heard {
+        @running_since.map(since => (page_time() - since - @latency) * @speed)
+      } else {
+        none
+      },
+    }
+
     (if @running_since is none { :suspended } else { :running }, reading)
   }
 
@@ -106,6 +118,7 @@ test "on any device, a tune sounds steady, and each note is heard at the time th
   quanta: Quanta,
   lag: Lag,
   drift: Drift,
+  says_what_is_heard: Bool,
   tempo: Tempo,
   seed: u8,
 )
@@ -113,6 +126,7 @@ test "on any device, a tune sounds steady, and each note is heard at the time th
       frames: 128 * quanta,
       latency: F64(lag) / 1000.0,
       speed: 1.0 + F64(drift) / 10_000.0,
+      says_what_is_heard,
     } {
   var rng = random.new(seed), band = Band(:boogie, 0), tune_clock = AudioClock()
   while page_time() < 20.0 {
@@ -126,10 +140,14 @@ test "on any device, a tune sounds steady, and each note is heard at the time th
 
   hats = AudioDevice.sounded().filter(((note, _)) => note.voice == :hat)
   expect hats.size >= 38
+
+  // A browser that doesn't say what's being heard leaves that unknown, to within a buffer.
+  unknown = if says_what_is_heard { 0.0 } else { 500.0 * AudioDevice.buffer() }
+  unevenness = if says_what_is_heard { 5.0 } else { 8.0 }
   for place, (note, heard_at) in hats {
-    expect (heard_at - F64(note.at)).abs() <= 5.0
+    expect (heard_at - F64(note.at)).abs() <= 5.0 + unknown
     if place > 0 {
-      expect (heard_at - hats[place - 1].1 - 30_000.0 / F64(tempo)).abs() <= 5.0
+      expect (heard_at - hats[place - 1].1 - 30_000.0 / F64(tempo)).abs() <= unevenness
     }
   }
 }
