@@ -1,9 +1,11 @@
 // These try the real WebAudio, and stand in only for the browser's audio.
 import random
 import tasks
-import test_tabs { css, wait }
+import test_tabs { BrowserTab, css, wait }
 import ../visitor { arrive }
 import ./band { Band, Tempo }
+
+with AudioDevice = Device { is_allowed: false, latency: 0.0 }
 
 // The page's clock is at 10,000 ms.
 data Reported { state: AudioContextState, latency: F64 }
@@ -49,11 +51,12 @@ test "a tune waits for the lag that the browser reports, and hands over no note 
 // Audio that behaves as Chromium's does. It fills a whole buffer at a time, so its clock jumps, and
 // a buffer begins to be heard `latency` later. `speed` is its clock's, against the page's. Times
 // are in seconds.
-data Device {
+shared type Device {
   frames: Int = 512,
   latency: F64 = 0.02,
   speed: F64 = 1.0,
   says_what_is_heard: Bool = true,
+  is_allowed: Bool = true,
   running_since: F64? = none,
   started: List<(Note, F64)> = [],
 }
@@ -85,7 +88,7 @@ Device is AudioDevice {
   }
 
   fn wake(edit self) {
-    if @running_since is none { @running_since = page_time() }
+    if @is_allowed and @running_since is none { @running_since = page_time() }
   }
 
   fn start(edit self, note: Note, time: F64) { @started.push((note, max(time, @audio_time()))) }
@@ -150,4 +153,31 @@ test "on any device, a tune sounds steady, and each note is heard at the time th
       expect (heard_at - hats[place - 1].1 - 30_000.0 / F64(tempo)).abs() <= unevenness
     }
   }
+}
+
+// The drums that have been heard, and when, to the nearest tenth of a second.
+fn drums_heard() -> List<(Voice, Int)> {
+  AudioDevice.sounded()
+    .map(((note, at)) => (note.voice, 100 * (at / 100.0).round().to_int_clamped()))
+}
+
+// A browser first allows sound as a finger lifts, if at all.
+fn tap_for(tab: BrowserTab, pad: Str, time: Duration, is_allowed: Bool) {
+  tab.finger_down(pad, 10.0, 10.0)
+  wait(time)
+  AudioDevice.is_allowed = is_allowed
+  tab.finger_up()
+}
+
+test "the first drum sounds as the finger lifts, or else never, and the second sounds alone"
+    with test_tabs {
+  set_time_limit(2m)
+  is_allowed = each(true, false)
+  tab = arrive()
+  tap_for(tab, "Boom", 200ms, is_allowed)
+  wait(3s)
+  AudioDevice.is_allowed = true
+  tap_for(tab, "Tak", 200ms, true)
+  wait(2s)
+  expect drums_heard() == if is_allowed { [(:kick, 200), (:snare, 3200)] } else { [(:snare, 3200)] }
 }
