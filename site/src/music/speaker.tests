@@ -59,6 +59,7 @@ shared type Device {
   is_allowed: Bool = true,
   running_since: F64? = none,
   started: List<(Note, F64)> = [],
+  sounded_earlier: List<(Note, F64)> = [],
 }
 
 fn page_time() -> F64 { F64(Clock.monotonic_micros()) / 1e6 }
@@ -96,8 +97,18 @@ Device is AudioDevice {
 
 // Each note that has come out or is on its way, and when it's heard, in ms on the page's clock.
 fn Device.sounded(self) -> List<(Note, F64)> {
-  since = @running_since else return []
-  @started.map(((note, time)) => (note, 1000.0 * (since + time / @speed + @latency)))
+  since = @running_since else return @sounded_earlier
+  @sounded_earlier
+    + @started.map(((note, time)) => (note, 1000.0 * (since + time / @speed + @latency)))
+}
+
+// A phone call stops the audio, which stays stopped until the page asks for it and is allowed.
+fn Device.interrupt(edit self) {
+  @is_allowed = false
+  if @running_since is none { return }
+  @sounded_earlier = @sounded()
+  @started = []
+  @running_since = none
 }
 
 test "with a large buffer, the Boogie's half beats are even from its third bar on"
@@ -180,4 +191,31 @@ test "the first drum sounds as the finger lifts, or else never, and the second s
   tap_for(tab, "Tak", 200ms, true)
   wait(2s)
   expect drums_heard() == if is_allowed { [(:kick, 200), (:snare, 3200)] } else { [(:snare, 3200)] }
+}
+
+test "whenever the audio stops, a drum sounds once while its finger is down, or as it lifts, or never"
+    with test_tabs {
+  set_time_limit(5m)
+  tab = arrive()
+  var rng = random.new(1), expected = List<(Voice, Int)>()
+  for _ in 0..30 {
+    if rng.below(2) == 0 { AudioDevice.interrupt() }
+    (pad, voice) = [("Boom", Voice.kick), ("Tak", Voice.snare)][rng.below(2)]
+    (landed_at, held_for) = (Clock.monotonic_micros() / 1000, [100, 300, 2000][rng.below(3)])
+    was_running = AudioDevice.running_since is not none
+    if was_running { expected.push((voice, landed_at)) }
+    if rng.below(4) == 0 {
+      // The finger scrolls the page, say, and so never lifts from the pad.
+      tab.finger_down(pad, 10.0, 10.0)
+      wait(1ms * held_for)
+      tab.cancel_touch()
+    } else {
+      is_allowed = rng.below(2) == 0
+      tap_for(tab, pad, 1ms * held_for, is_allowed)
+      if is_allowed and not was_running { expected.push((voice, landed_at + held_for)) }
+    }
+
+    wait(1ms * [200, 1500][rng.below(2)])
+    expect drums_heard() == expected
+  }
 }
