@@ -18,7 +18,7 @@ Tap rhythms for a cockatoo that finds the beat, invents moves, and develops a st
 
 The page fits screens from 320 pixels wide. A phone is best held upright, since on its side there's no room for both the bird and the pads.
 
-On a touch screen, only Applaud and Ask work while another finger is on a pad, apart from the pads themselves.
+On a touch screen, only Applaud and Ask work while another finger is on a pad, apart from the pads themselves. A browser may allow no sound until a finger lifts, so the first drum can come then, as can the first after a phone call. A drum waits up to a second for the audio to start, or until another is struck, and waits so again as its finger lifts. Otherwise it stays silent for good, though the bird hears it.
 
 ### Swing
 

@@ -1,4 +1,5 @@
 // The four drums that the person plays.
+import ./music/speaker { Speaker }
 import ./music/synth { Note, Voice }
 import ./perch
 
@@ -19,6 +20,9 @@ pub fn strike(drum: Drum, time_stamp: F64) {
   @last_struck[drum] = at
   perch.play(Note { voice: drum.voice, at })
 }
+
+// A browser may allow no sound until a finger lifts.
+pub fn lift(drum: Drum) { Speaker.retry(drum.voice) }
 
 pub fn is_ringing(drum: Drum) -> Bool {
   @last_struck.get(drum) is some(at) and perch.now - at < glow_ms

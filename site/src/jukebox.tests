@@ -1,7 +1,7 @@
 import json
 import test_tabs { BrowserTab, css, wait }
 import ./music/speaker { Speaker }
-import ./music/synth { Note }
+import ./music/synth { Note, Voice }
 import ./rules/memory { Memory }
 import ./rules/samples { fanned_bows, stomps, twirl_and_hop }
 import ./visitor { Silence, arrive, arrive_knowing, arrive_with, guess }
@@ -126,6 +126,8 @@ fn Headphones.is_suspended(self, now: Int) -> Bool { @call_starts <= now < @call
 
 Headphones is Speaker {
   fn play(self, _note: Note) {}
+
+  fn retry(self, _voice: Voice) {}
 
   fn earliest(self, now: Int) -> Int? {
     if @is_suspended(now) { none } else { now + @lag }

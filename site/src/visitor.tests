@@ -2,7 +2,7 @@
 import json
 import test_tabs { BrowserTab, css, open_blank_tab, open_tab, wait }
 import ./music/speaker { Speaker }
-import ./music/synth { Note }
+import ./music/synth { Note, Voice }
 import ./rules/moves { Move }
 import ./rules/samples { knowing }
 
@@ -10,6 +10,8 @@ pub data Silence {}
 
 pub Silence is Speaker {
   fn play(self, _note: Note) {}
+
+  fn retry(self, _voice: Voice) {}
 
   fn earliest(self, now: Int) -> Int? { now }
 }

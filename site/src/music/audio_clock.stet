@@ -12,6 +12,8 @@ const bend = 0.01
 // them now, if the browser says.
 pub data Reading { page: F64, audio: F64, latency: F64, buffer: F64 = 0.0, heard: F64? = none }
 
+pub fn Reading.page_ms(self) -> Int { (1000.0 * @page).round().to_int_clamped() }
+
 // A note that's started now is heard within this long.
 pub fn Reading.longest_lag(self) -> F64 { @latency + @buffer }
 

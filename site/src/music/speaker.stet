@@ -1,11 +1,16 @@
 // Plays notes through the browser's Web Audio.
 import browser
 import ./audio_clock { AudioClock, Reading }
+import ./backlog { Backlog }
 import ./synth { Note, Voice, sample_rate, samples }
 
 pub port Speaker {
-  // Plays a note at its time on the page's clock, or at once if that has passed.
+  // Plays a note at its time on the page's clock, or at once if that has passed. If the audio isn't
+  // running and doesn't start soon, the note is left out.
   play(note: Note)
+
+  // Tries again to play this voice's latest note, if that hasn't sounded.
+  retry(voice: Voice)
 
   // The earliest time, from `now` on, at which a note could be heard. There's none while the
   // browser has suspended its audio.
@@ -26,15 +31,14 @@ pub port AudioDevice {
 }
 
 var clock = AudioClock()
+var backlog = Backlog()
 
 pub data WebAudio {}
 
 pub WebAudio is Speaker {
-  fn play(self, note: Note) {
-    (state, reading) = AudioDevice.read() else return
-    if state != :running { AudioDevice.wake() }
-    start(note, reading)
-  }
+  fn play(self, note: Note) { ask((waiting, now) => waiting.add(note, now)) }
+
+  fn retry(self, voice: Voice) { ask((waiting, now) => waiting.ask_again(voice, now)) }
 
   fn earliest(self, now: Int) -> Int? {
     (state, reading) = try AudioDevice.read()
@@ -47,7 +51,30 @@ pub WebAudio is Speaker {
   }
 }
 
-fn start(note: Note, now: Reading) { AudioDevice.start(note, @clock.start_of(note.at, now)) }
+fn ask(change: pure fn(edit Backlog, Int)) {
+  (state, reading) = AudioDevice.read() else return
+  change(edit @backlog, reading.page_ms())
+  if state == :running { return start_backlog(reading) }
+  AudioDevice.wake()
+  wait_for_audio()
+}
+
+action wait_for_audio() {
+  restart if running
+
+  loop {
+    await sleep(10ms)
+    (state, reading) = AudioDevice.read() else return
+    if state == :running { return start_backlog(reading) }
+    if not @backlog.is_waiting(reading.page_ms()) { return }
+  }
+}
+
+fn start_backlog(now: Reading) {
+  for note in @backlog.release(now.page_ms()) {
+    AudioDevice.start(note, @clock.start_of(note.at, now))
+  }
+}
 
 pub data BrowserAudio {}
 
@@ -75,7 +102,8 @@ pub BrowserAudio is AudioDevice {
 
 data Rig { context: AudioContext, volume: GainNode, buffers: List<AudioBuffer> }
 
-// A browser allows sound only after a click or a key press, so this is made for the first note.
+// A browser allows sound only after a click, a tap or a key press, so this is made for the first
+// note.
 var rig: Rig? = none
 
 fn set_up() -> Rig {

@@ -40,6 +40,7 @@ view Pad(drum: Drum) {
     class.ringing={drums.is_ringing(drum)}
     aria-label={drum.label}
     on.pointerdown={if event.button == 0 { drums.strike(drum, event.time_stamp) }}
+    on.pointerup={if event.button == 0 and (event.touch or event.pen) { drums.lift(drum) }}
     on.click={if event.click_count == 0 { drums.strike(drum, event.time_stamp) }}
   >
     <strong>{drum.label}</strong>
