@@ -182,3 +182,19 @@ test "whatever is written over part of one move, the page keeps the others, and 
   expect notices(tab) == if cards.size == 3 { [] } else { [one_lost] }
   expect tab.count(css("#repertoire li")) >= if victim == 2 { 2 } else { 1 }
 }
+
+test "damage where two moves meet is told as the number of moves that are missing" {
+  (join, kept, notice) = each(
+    ("],,[", 3, "Biscuit's save was damaged, but no move was lost."),
+    ("", 1, "Biscuit's save was damaged, and 2 moves were lost."),
+  )
+  whole = json.encode(knowing([stomps, fanned_bows, twirl_and_hop]))
+  save = whole.replace(`],[{"steps":[{"lead":"bow"`, join + `{"steps":[{"lead":"bow"`)
+  tab = arrive_with(save)
+  expect tab.count(css(".trick")) == kept and tab.is_visible("Bonza Pogo Twirl")
+  expect notices(tab) == [notice]
+  drum(tab, 6)
+  tab.reload()
+  expect tab.count(css(".trick")) == kept and notices(tab).is_empty()
+  expect tab.stored(:local, "cockatoo.unread") == save
+}
