@@ -90,3 +90,48 @@ test "a save that's cut off, or is damaged outside its moves, can't be read" {
     expect salvage(save.replace(from, to)) is none
   }
 }
+
+// Where the move at this place begins in the save.
+fn start_of(save: Str, place: Int) -> Int {
+  save.bytes.find_bytes(entry_of(save, place)) else panic("the entry is from this save")
+}
+
+test "whatever is cut out or written over where two moves meet, the count is of those missing" {
+  set_time_limit(2m)
+  (place, scrawl) = (each(1, 2), each("", "x", " ", "\"", ",", ",,", "[", "]", "\{", "}", "]["))
+  save = json.encode(three_tricks())
+  comma = start_of(save, place) - 1
+  for from in comma - 24..=comma + 1 {
+    for to in max(from, comma)..=comma + 24 {
+      scrawled = save[..from] + scrawl + save[to..]
+      salvaged = salvage(scrawled) else panic("{scrawled} wasn't read")
+      expect (scrawled, salvaged.lost) == (scrawled, 3 - salvaged.memory.tricks.size)
+      if scrawled.replace(" ", "") != save.replace(" ", "") { expect read_whole(scrawled) is none }
+    }
+  }
+}
+
+test "whatever stretch of the moves is cut out, no more are called lost than are missing" (
+  from: u16,
+  length: u16,
+) {
+  save = json.encode(three_tricks())
+  (first, end) = (start_of(save, 0), start_of(save, 2) + entry_of(save, 2).size)
+  start = first + Int(from) % (end - first)
+  cut = save[..start] + save[start + Int(length) % (end - start + 1)..]
+  salvaged = salvage(cut) else panic("{cut} wasn't read")
+  expect 0 <= salvaged.lost <= 3 - salvaged.memory.tricks.size
+}
+
+test "a move that's in two pieces is one lost, and one that's there twice is none" {
+  save = json.encode(three_tricks())
+  entry = entry_of(save, each(0..3))
+  (replacement, lost) = each(
+    (copy entry[1..entry.size - 1], 1),
+    (entry.replace("]},", "]}],["), 1),
+    ("{entry},{entry}", 0),
+  )
+  damaged = save.replace(entry, replacement)
+  expect salvage(damaged)?.lost == lost and salvage(damaged)?.memory.tricks.size == 3 - lost
+  expect read_whole(damaged) is none
+}
