@@ -59,7 +59,9 @@ A move's usual name is worked out from its steps. If a kept move already has tha
 
 The bird's name, moves and visits are saved in the browser. Its boredom and tiredness aren't. A version of the page from before it could count would take a move with a three-beat step for a damaged one. A browser that's killed can lose the last minute of saves, and if two tabs save within a few milliseconds, one change may be lost.
 
-If a save is damaged, only the moves that can't be read are left out, and none is repaired. A move that repeats an earlier one counts as damaged, and so does one with a misspelled field in its steps, applause or learning. A notice says how many moves were lost, and stays until it's dismissed. If the damage isn't within a move, as when a save is cut off, the notice says that it couldn't be read, and the page opens with a new bird. Either way, the next save keeps the old text under the key "cockatoo.unread", which nothing restores, and after that the notice doesn't return. Damage that leaves a move readable, such as a changed count, goes unnoticed.
+If a save is damaged, only the moves that can't be read are left out, and none is repaired. A move that repeats an earlier one counts as damaged, and so does one with a misspelled field in its steps, applause or learning. A notice says how many moves were lost, or that none was, and stays until it's dismissed. If the damage isn't within the list of moves, as when a save is cut off, the notice says that it couldn't be read, and the page opens with a new bird. Either way, the next save keeps the old text under the key "cockatoo.unread", which nothing restores, and after that the notice doesn't return. Damage that leaves a move readable, such as a changed count, goes unnoticed.
+
+**Lost moves are counted by what's left of them.** Each move is saved with one "steps", "name", "cheers" and "is_learned", so the text that can't be read counts as many moves as it has of whichever is commonest. Something with none of them that stands between two commas counts as one move, and so does a repeat, unless it's an exact copy. Stray commas count as none. The limit is that a move that's gone without a trace isn't counted, even if the notice then says that none was lost, and the start of one move joined to the end of another counts as one. Junk that was added in a place of its own counts as a move that it replaced.
 
 ## The rules that it keeps
 

@@ -58,10 +58,15 @@ fn check_for_damage() {
   @salvaged = none
   notice = if salvage(save else return) is some(found) {
     @salvaged = found.memory
-    "{@name}'s save was damaged, and {found.lost.with_noun("move was", "moves were")} lost."
+    "{@name}'s save was damaged, {loss(found.lost)}."
   } else {
     "{@name}'s save couldn't be read."
   }
 
   toasts.show(notice, kind: :warning, duration: 0s)
+}
+
+fn loss(moves: Int) -> Text {
+  if moves == 0 { return "but no move was lost" }
+  "and {moves.with_noun("move was", "moves were")} lost"
 }

@@ -41,6 +41,7 @@ const damaged = `{"tricks":[`
   + `],"visit":4}`
 
 const one_lost = "Biscuit's save was damaged, and 1 move was lost."
+const none_lost = "Biscuit's save was damaged, but no move was lost."
 
 fn notices(tab: BrowserTab) -> List<Text> {
   tab.texts(css(".toast[data-kind=warning]")).map(toast => toast.replace(" ×", ""))
@@ -176,18 +177,19 @@ test "whatever is written over part of one move, the page keeps the others, and 
     "Outback Stomp stomps 4 beats · ♥ 2",
   ]
   _ = others.remove(2 - victim)
-  tab = arrive_with(whole.replace(entry, scrawled))
+  save = whole.replace(entry, scrawled)
+  tab = arrive_with(save)
   cards = tab.texts(css(".trick"))
   expect cards.filter(card => others.has(card)) == others and tab.is_visible("Visit 4")
-  expect notices(tab) == if cards.size == 3 { [] } else { [one_lost] }
+  is_json = json.parse_object(save) is not none
+  expect notices(tab)
+    == if cards.size < 3 { [one_lost] } else if is_json { [] } else { [none_lost] }
   expect tab.count(css("#repertoire li")) >= if victim == 2 { 2 } else { 1 }
 }
 
 test "damage where two moves meet is told as the number of moves that are missing" {
-  (join, kept, notice) = each(
-    ("],,[", 3, "Biscuit's save was damaged, but no move was lost."),
-    ("", 1, "Biscuit's save was damaged, and 2 moves were lost."),
-  )
+  (join, kept, notice) =
+    each(("],,[", 3, none_lost), ("", 1, "Biscuit's save was damaged, and 2 moves were lost."))
   whole = json.encode(knowing([stomps, fanned_bows, twirl_and_hop]))
   save = whole.replace(`],[{"steps":[{"lead":"bow"`, join + `{"steps":[{"lead":"bow"`)
   tab = arrive_with(save)

@@ -68,9 +68,15 @@ test "each damaged move is counted, whichever they are and whatever is wrong wit
 
 test "a move that's been replaced outright, or that repeats an earlier one, is one lost" {
   save = json.encode(three_tricks())
-  replacement = each("null", "x", "", "[]", entry_of(save, 0).replace(`"cheers":2`, `"cheers":9`))
+  replacement = each("null", "x", "[]", entry_of(save, 0).replace(`"cheers":2`, `"cheers":9`))
   expect salvage(save.replace(entry_of(save, 1), replacement))
-    == Salvage { memory: without(three_tricks(), [twirl_and_hop]), lost: 1 }
+    == Salvage { memory: without(three_tricks(), [twirl_and_hop]), lost: 1, is_damaged: true }
+}
+
+test "a move that has gone without a trace can't be told from a stray comma, and isn't counted" {
+  save = json.encode(three_tricks())
+  expect salvage(save.replace(entry_of(save, 1), ""))
+    == Salvage { memory: without(three_tricks(), [twirl_and_hop]), lost: 0, is_damaged: true }
 }
 
 test "a twin keeps its name if the other is lost" {
