@@ -12,7 +12,7 @@ Tap rhythms for a cockatoo that finds the beat, invents moves, and develops a st
 - **Drum a count** by striking the Boom on the first beat of each bar, the one, and other drums on the rest. Boom Tak is in 2, Boom Tak Tak is in 3, and Boom Tak Dum Tak is in 4, and the stage says which. **The bird knows a bar only by its Boom,** so no accent, melody or other drum gives it a count.
 - **Applaud** with Space, to keep a move. Since Space is taken, Enter presses the button that has the focus. Applause counts once for each performance. It goes to the previous move for the first 0.6 seconds of a new one, and may come up to 5 seconds late.
 - **Let it nap,** once it has danced 16 beats, and the two most applauded new moves stick. A drum that's struck in the nap, or a tune that's started in it, spoils it if it's heard after the first of its six seconds, even if Nap is pressed again. A tune that was stopped by the nap, or before it, never does, however much the speaker lags. Half an hour without dancing, timed to within 10 seconds, makes them all stick, and starts a new visit. With three moves learned, it finds its wings.
-- **Play a tune,** and it performs mostly from its repertoire. Move the tempo yourself, or leave that to the Sly DJ. If the tempo rises past what the body can do, a late move is stretched to land on the beat, so a four-beat move may take five. A tune waits while its tab is hidden, or the browser has suspended its audio.
+- **Play a tune,** and it performs mostly from its repertoire. Move the tempo yourself, or leave that to the Sly DJ. If the tempo rises past what the body can do, a late move is stretched to land on the beat, so a four-beat move may take five. A tune waits while its tab is hidden, or the browser has suspended its audio. It stays steady however large the audio's buffer is, since small errors of the audio's clock are made up gradually, by 1% of the tempo at most.
 - **Ask for a move** from its card. The bird refuses if the music is too fast for it, or if it's bored, because that has been three of its last eight moves. If it has agreed, and the music then turns out to be too fast, it says so once, as it drops the request. It says nothing if the move has been forgotten, or if another has been asked for in its place.
 - **Forget a move** from its card. The page asks first, and then a notice offers Undo for 15 seconds. F8 takes the focus to the newest Undo.
 
@@ -28,7 +28,7 @@ From 70 to 180 beats a minute, when sounds come long, short, long, short, and th
 - A missed or stray stroke doesn't end a swing. That takes five seconds without three swung beats in a row.
 - The rule goes by the gaps alone, so it holds even if the drummer meant something else, such as bars of 3 that are each split into two swung halves.
 - The range has a little slack, to 69 and 187. Anything slower is no swing, so a waltz with a rest on its second beat stays in 3.
-- Other uneven rhythms have no rule, and may be misheard. Straight half beats at 100 beats a minute or slower are taken for beats, which doubles the tempo.
+- Other uneven rhythms have no rule, and may be misheard. Straight half beats that are drummed at 100 beats a minute or slower are taken for beats, which doubles the tempo.
 
 ### Counting
 
@@ -70,9 +70,9 @@ The proofs are about calls that return, and don't rule out a panic. Those about 
 **It predicts beats only from sounds already played.** A tune's notes are queued a quarter of a second early, and earlier if the speaker lags, so there's a future to peek at.
 - Proved of the whole page: each sound is queued for the bird with the time that the speaker was given, and the bird is only moved on to the time of a frame that has come.
 - Proved: nothing that's queued for later makes any difference to the bird, and a sound leaves the queue just as it's played. The bird makes up no sound, and shifts none in time. Silence can make it lose the pulse, but never gives it a different one.
-- Only tested: that it finds the right pulse, that a surprise takes time to follow, and when it lets a pulse go.
-- Only tested: that every note is queued, that taps and frames have the right times, and that the speaker sounds a tune's note at the time that the bird was given.
-- Nothing checks that the browser reports its lag truly, or the few lines that copy that report from it. The bird still hears the notes that were already queued when the audio was suspended, and it hears a tap as it's made, however late the speaker is.
+- Only tested: that it finds the right pulse, swung or not, that a surprise takes time to follow, and when it lets a pulse go.
+- Only tested: that every note is queued, that taps and frames have the right times, and that the speaker sounds a tune steadily, with each note at the time that the bird was given. So is when a drum sounds if the audio wasn't running. The tests of both use a model of Chromium's audio.
+- Nothing checks that the browser reports its lag truly, or the few lines that copy that report from it and hand it the notes. If it doesn't say which sound is being heard, a note can be half a buffer out. The bird still hears the notes that were already queued when the audio was suspended, and it hears a tap as it's made, however late the speaker is.
 
 **It chooses moves that its body can finish at the estimated tempo.** The time that each gesture needs is given by the table in body.stet.
 - Proved: it starts only moves that fit its estimate at that moment. However the tempo then changes, no swing is rushed, and each step is filled with whole swings. Each part takes the pace that strained it least when the move was chosen. Keeping time may stop in mid-swing, when a count that's new brings the one sooner.
@@ -121,7 +121,7 @@ The proofs are about calls that return, and don't rule out a panic. Those about 
 - Proved: no two kept moves share a name, whatever the save says. No change to the memory renames a move that's still kept, and an experiment is kept under the name that it had just before. A move that was read from a save keeps its saved name, unless the save gives that to another move too.
 - Only tested: that a new name is the first free one, the order in which an older save is named, and that names are written to the save.
 
-What the page shows is only tested. The sounds are tested for level and pitch, but nobody has judged them by ear.
+What the page shows is only tested, and whether it fits is measured in one set of fonts. The sounds are tested for level and pitch, but nobody has judged them by ear.
 
 ## The code
 
@@ -129,7 +129,7 @@ It's all in site/src.
 
 | | |
 |-|-|
-| rules/ | The bird's ear, count, body, memory and choices, and the reading of a save, with the claims. It has no vars or views. Start at bird.stet. |
+| rules/ | The bird's ear, swing, count, body, memory and choices, and the reading of a save, with the claims. It has no vars or views. Start at bird.stet. |
 | music/ | The synthesizer, the scores, the band, the speaker, and the air that carries each note to the bird |
 | picture/ | Poses, the cockatoo and the scenery |
 | views/ | The panels and controls |

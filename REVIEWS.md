@@ -1,5 +1,7 @@
 # Reviews
 
+The five bugs below were fixed on 2027-01-08, and the owner chose to leave what each question asks about as it is.
+
 ## 2027-01-08, second review, at b81874b
 
 This looked where the review below didn't: at the sound that comes out, swung rhythms, and a killed browser. Three bugs were found, of which the third is slight. None loses data. The code hasn't changed since that review, so its two bugs still stand.

@@ -42,3 +42,15 @@ test "the stage gives each tune's count" {
   wait(13s)
   expect shown_count(tab) == count
 }
+
+test "the stage gives a swing's own tempo and count" {
+  tab = arrive()
+  for key in "djfj".repeat(8).chars {
+    tab.press("{key}")
+    wait(400ms)
+    tab.press("k")
+    wait(200ms)
+  }
+
+  expect tab.texts(css(".guess span")) == ["100 bpm in 4"] and tab.is_visible("got it!")
+}
