@@ -30,9 +30,8 @@ pub fn Backlog.add(edit self, note: Note, now: Int) {
 
 // This does nothing if the voice's latest note has sounded.
 pub fn Backlog.ask_again(edit self, voice: Voice, now: Int) {
-  for edit held in @held {
-    if held.note.voice == voice { held.asked_at = now }
-  }
+  note = @held.first_where(held => held.note.voice == voice)?.note else return
+  @add(note, now)
 }
 
 pub fn Backlog.is_waiting(self, now: Int) -> Bool {

@@ -28,3 +28,12 @@ test "a finger that's still down when another wakes the audio has its drum as it
   backlog.ask_again(:kick, 4100)
   expect backlog.release(4100).is_empty()
 }
+
+test "a drum that was refused as its finger lifted doesn't sound when a second finger lifts" {
+  var backlog = Backlog()
+  backlog.add(boom, 0)
+  backlog.add(tak, 100)
+  backlog.ask_again(:kick, 200)
+  backlog.ask_again(:snare, 500)
+  expect backlog.release(510) == [tak]
+}
