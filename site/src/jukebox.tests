@@ -1,10 +1,8 @@
-import json
-import test_tabs { BrowserTab, css, wait }
+import test_tabs { css, wait }
 import ./music/speaker { Speaker }
 import ./music/synth { Note, Voice }
-import ./rules/memory { Memory }
 import ./rules/samples { fanned_bows, stomps, twirl_and_hop }
-import ./visitor { Silence, arrive, arrive_knowing, arrive_with, guess }
+import ./visitor { Silence, arrive, arrive_knowing, arrive_practicing, billed, guess }
 
 with test_tabs, Speaker = Silence {}
 
@@ -61,7 +59,7 @@ test "the bird performs its repertoire, but not a move that the tune is too fast
   for _ in 0..25 {
     wait(1s)
     for name in tab.texts(css(".dancing h3")) {
-      expect tab.is_visible("From the repertoire") and tab.texts(css(".billing strong")) == [name]
+      expect tab.is_visible("From the repertoire") and billed(tab) == name
       performed.add(name)
     }
   }
@@ -181,16 +179,10 @@ test "the bird is never given a note for a time at which the speaker can't sound
   expect notes_seen > 0
 }
 
-fn arrive_practicing() -> BrowserTab {
-  var memory = Memory()
-  memory.applaud(stomps)
-  arrive_with(json.encode(memory))
-}
-
 test "with a speaker that lags, a drum spoils a nap, but the tune that it stopped doesn't"
     with Speaker = Headphones { lag: 1000 } {
   is_drummed = each(false, true)
-  tab = arrive_practicing()
+  tab = arrive_practicing([stomps])
   tab.click("Galah Galop")
   wait(12s)
   tab.click("Nap")
@@ -211,7 +203,7 @@ test "whatever the lag, a nap is spoiled just by what's begun in it"
   set_time_limit(2m)
   (ending, noise) = (each(Ending.all), each(Noise.all))
   lag = 1ms * (Speaker.earliest(0) else panic("there's no call"))
-  tab = arrive_practicing()
+  tab = arrive_practicing([stomps])
   tab.set_frame_rate(4)
   tab.click("Galah Galop")
   wait(8s + lag)

@@ -1,6 +1,6 @@
 import test_tabs { css, wait }
 import ./rules/samples { fanned_bows, stomps, twirl_and_hop }
-import ./visitor { Silence, applaud_a_move, arrive, arrive_knowing, drum }
+import ./visitor { Silence, applaud_a_move, arrive, arrive_knowing, billed, drum, forget }
 
 with test_tabs, Speaker = Silence {}
 
@@ -46,7 +46,7 @@ test "Space applauds without pressing the button that has the focus" {
 test "the caption and the billing both change once a move has been applauded" {
   tab = arrive()
   drum(tab, 9)
-  name = tab.texts(css(".billing strong"))[0]
+  name = billed(tab)
   expect tab.is_visible("Like the {name}? Applaud to keep it.")
   tab.press("space")
   expect tab.is_visible("Biscuit will remember that you liked the {name}.")
@@ -56,7 +56,7 @@ test "the caption and the billing both change once a move has been applauded" {
 test "late applause keeps the move that has just ended" {
   tab = arrive()
   drum(tab, 9)
-  name = tab.texts(css(".billing strong"))[0]
+  name = billed(tab)
   while not tab.is_visible("Keeping time") { drum(tab, 1) }
   tab.press("space")
   expect tab.texts(css("#practicing h3")) == [name]
@@ -92,7 +92,6 @@ test "the caption doesn't promise to remember a move that was just forgotten" {
   name = applaud_a_move(tab)
   promise = "Biscuit will remember that you liked the {name}."
   expect tab.is_visible(promise)
-  tab.click("Forget {name}")
-  tab.click(css("dialog .danger"))
+  forget(tab, name)
   expect not tab.is_visible(promise)
 }

@@ -1,8 +1,8 @@
 import json
-import test_tabs { BrowserTab, css, wait }
+import test_tabs { css, wait }
 import ./music/speaker { Speaker }
 import ./rules/samples { fanned_bows, knowing, stomps, twirl_and_hop }
-import ./visitor { Silence, applaud_a_move, arrive, arrive_knowing, arrive_with, drum }
+import ./visitor { Silence, applaud_a_move, arrive, arrive_knowing, arrive_with, drum, warnings }
 
 with test_tabs, Speaker = Silence {}
 
@@ -20,10 +20,7 @@ test "no save loses a move that another tab has kept, even if this one hasn't he
       tab.click("Nap")
       wait(7s)
     }
-    else => {
-      tab.click("Forget Outback Stomp")
-      tab.click(css("dialog .danger"))
-    }
+    else => visitor.forget(tab, "Outback Stomp")
   }
 
   // A save brings this tab up to date, so the move shows only if there was one.
@@ -43,10 +40,6 @@ const damaged = `{"tricks":[`
 const one_lost = "Biscuit's save was damaged, and 1 move was lost."
 const none_lost = "Biscuit's save was damaged, but no move was lost."
 
-fn notices(tab: BrowserTab) -> List<Text> {
-  tab.texts(css(".toast[data-kind=warning]")).map(toast => toast.replace(" ×", ""))
-}
-
 test "a save from before the bird could count opens as it was, with no notice" {
   tab = arrive_with(
     `{"tricks":[[{"steps":[{"lead":"stomp","beats":4}]},`
@@ -58,7 +51,7 @@ test "a save from before the bird could count opens as it was, with no notice" {
   expect tab.texts(css("#repertoire .trick")) == ["Outback Stomp No. 2 stomps 4 beats · ♥ 3"]
   expect tab.texts(css("#practicing .trick"))
     == ["Bonza Pogo Twirl twirls, then hops with crest quivers 3 beats · ♥ 2 · up to 133 bpm"]
-  expect tab.is_visible("Visit 4") and notices(tab).is_empty()
+  expect tab.is_visible("Visit 4") and warnings(tab).is_empty()
 }
 
 test "a damaged move is left out, and a notice says so until it's dismissed" {
@@ -68,31 +61,31 @@ test "a damaged move is left out, and a notice says so until it's dismissed" {
   expect tab.texts(css("#practicing h3")) == ["Bonza Pogo Twirl"]
   expect tab.texts(css(".facts")) == ["3 beats · ♥ 2 · up to 133 bpm", "4 beats · ♥ 3"]
   wait(1m)
-  expect notices(tab) == [one_lost]
+  expect warnings(tab) == [one_lost]
   tab.click("Dismiss")
   drum(tab, 6)
-  expect notices(tab).is_empty()
+  expect warnings(tab).is_empty()
 }
 
 test "once the bird has saved again, the notice doesn't return, and the old text is kept aside" {
   set_time_limit(2m)
   tab = arrive_with(damaged)
   while tab.count(css(".trick")) < 3 { _ = applaud_a_move(tab) }
-  expect notices(tab) == [one_lost]
+  expect warnings(tab) == [one_lost]
   tab.reload()
-  expect tab.count(css(".trick")) == 3 and notices(tab).is_empty()
+  expect tab.count(css(".trick")) == 3 and warnings(tab).is_empty()
   expect tab.stored(:local, "cockatoo.unread") == damaged
 }
 
 test "a save that's cut off gives a new bird and a notice, and a first visit has no notice" {
-  expect notices(arrive()).is_empty()
+  expect warnings(arrive()).is_empty()
   cut_off = damaged.first_bytes(45)
   tab = arrive_with(cut_off)
   expect tab.is_visible("Visit 1") and tab.count(css(".trick")) == 0
-  expect notices(tab) == ["Biscuit's save couldn't be read."]
+  expect warnings(tab) == ["Biscuit's save couldn't be read."]
   drum(tab, 6)
   tab.reload()
-  expect notices(tab).is_empty() and tab.stored(:local, "cockatoo.unread") == cut_off
+  expect warnings(tab).is_empty() and tab.stored(:local, "cockatoo.unread") == cut_off
 }
 
 test "damage that comes while the page is open is dealt with in the same way, heard or not" {
@@ -102,7 +95,7 @@ test "damage that comes while the page is open is dealt with in the same way, he
   two_lost = damaged.replace("twirl", "whirl")
   tab.store(:local, "cockatoo", two_lost, is_heard: is_heard)
   if not is_heard { drum(tab, 6) }
-  expect notices(tab) == ["Biscuit's save was damaged, and 2 moves were lost."]
+  expect warnings(tab) == ["Biscuit's save was damaged, and 2 moves were lost."]
   expect tab.texts(css(".facts")) == ["4 beats · ♥ 3"]
   drum(tab, 6)
   tab.reload()
@@ -115,16 +108,15 @@ test "the notice is given even if a full rest has the page save as it opens" {
   tab = arrive_with(rested)
   wait(10s)
   expect tab.is_visible("Visit 5") and tab.count(css("#repertoire li")) == 2
-  expect notices(tab) == [one_lost] and tab.stored(:local, "cockatoo.unread") == rested
+  expect warnings(tab) == [one_lost] and tab.stored(:local, "cockatoo.unread") == rested
 }
 
 test "two tabs that open a damaged save both carry on from what could be read" {
   (first, second) = (arrive_with(damaged), arrive())
-  first.click("Forget Bonza Pogo Twirl")
-  first.click(css("dialog .danger"))
+  visitor.forget(first, "Bonza Pogo Twirl")
   drum(second, 6)
   for tab in [first, second] {
-    expect tab.texts(css(".trick h3")) == ["Outback Stomp"] and notices(tab) == [one_lost]
+    expect tab.texts(css(".trick h3")) == ["Outback Stomp"] and warnings(tab) == [one_lost]
   }
 
   expect first.stored(:local, "cockatoo.unread") == damaged
@@ -133,12 +125,11 @@ test "two tabs that open a damaged save both carry on from what could be read" {
 test "a damaged save stays where it is until there's room to keep it aside" {
   tab = arrive_with(damaged)
   tab.set_storage_full(true)
-  tab.click("Forget Bonza Pogo Twirl")
-  tab.click(css("dialog .danger"))
+  visitor.forget(tab, "Bonza Pogo Twirl")
   expect tab.count(css(".trick")) == 1 and tab.stored(:local, "cockatoo") == damaged
   tab.set_storage_full(false)
   drum(tab, 6)
-  expect notices(tab) == [one_lost] and tab.stored(:local, "cockatoo.unread") == damaged
+  expect warnings(tab) == [one_lost] and tab.stored(:local, "cockatoo.unread") == damaged
   tab.reload()
   expect tab.texts(css(".trick h3")) == ["Outback Stomp"]
 }
@@ -146,11 +137,18 @@ test "a damaged save stays where it is until there's room to keep it aside" {
 test "forgetting the only move that could be read is saved, though it leaves a new bird" {
   save = json.encode(knowing([stomps, fanned_bows])).replace(`"bow"`, `"vow"`)
   tab = arrive_with(save)
-  tab.click("Forget Outback Stomp")
-  tab.click(css("dialog .danger"))
+  visitor.forget(tab, "Outback Stomp")
   tab.reload()
-  expect tab.count(css(".trick")) == 0 and notices(tab).is_empty()
+  expect tab.count(css(".trick")) == 0 and warnings(tab).is_empty()
   expect tab.stored(:local, "cockatoo.unread") == save
+}
+
+test "a bird whose only move was damaged can still keep a new one" {
+  tab = arrive()
+  tab.store(:local, "cockatoo", `{"tricks":[[{"steps":[]},{}]]}`)
+  tab.reload()
+  applauded = applaud_a_move(tab)
+  expect tab.texts(css(".trick h3")) == [applauded]
 }
 
 type Place = Int where 0 <= it < 3
@@ -182,7 +180,7 @@ test "whatever is written over part of one move, the page keeps the others, and 
   cards = tab.texts(css(".trick"))
   expect cards.filter(card => others.has(card)) == others and tab.is_visible("Visit 4")
   is_json = json.parse_object(save) is not none
-  expect notices(tab)
+  expect warnings(tab)
     == if cards.size < 3 { [one_lost] } else if is_json { [] } else { [none_lost] }
   expect tab.count(css("#repertoire li")) >= if victim == 2 { 2 } else { 1 }
 }
@@ -194,9 +192,9 @@ test "damage where two moves meet is told as the number of moves that are missin
   save = whole.replace(`],[{"steps":[{"lead":"bow"`, join + `{"steps":[{"lead":"bow"`)
   tab = arrive_with(save)
   expect tab.count(css(".trick")) == kept and tab.is_visible("Bonza Pogo Twirl")
-  expect notices(tab) == [notice]
+  expect warnings(tab) == [notice]
   drum(tab, 6)
   tab.reload()
-  expect tab.count(css(".trick")) == kept and notices(tab).is_empty()
+  expect tab.count(css(".trick")) == kept and warnings(tab).is_empty()
   expect tab.stored(:local, "cockatoo.unread") == save
 }

@@ -1,10 +1,11 @@
 // Things that a visitor does, for the page tests to share.
 import json
 import test_tabs { BrowserTab, css, open_blank_tab, open_tab, wait }
+import widgets/toasts
 import ./music/speaker { Speaker }
 import ./music/synth { Note, Voice }
 import ./rules/moves { Move }
-import ./rules/samples { knowing }
+import ./rules/samples { knowing, practicing }
 
 pub data Silence {}
 
@@ -28,6 +29,10 @@ pub fn arrive_knowing(moves: [Move]) -> BrowserTab {
   tab
 }
 
+pub fn arrive_practicing(moves: [Move]) -> BrowserTab {
+  arrive_with(json.encode(practicing(moves)))
+}
+
 // Opens the page with this text already saved.
 pub fn arrive_with(save: Str) -> BrowserTab {
   tab = open_blank_tab()
@@ -41,7 +46,7 @@ pub fn arrive_with(save: Str) -> BrowserTab {
 pub fn applaud_a_move(tab: BrowserTab) -> Text {
   while tab.count(css(".deserved")) == 0 { drum(tab, 1) }
   tab.press("space")
-  tab.texts(css(".billing strong")).join("")
+  billed(tab)
 }
 
 pub fn drum(tab: BrowserTab, beats: Int, gap: Duration = 500ms) {
@@ -78,3 +83,17 @@ pub fn ask_and_wait(tab: BrowserTab, name: Str) {
   while tab.count(css(".requested")) == 1 { wait(100ms) }
   expect billed(tab) == name
 }
+
+// Asks to forget a move, and confirms.
+pub fn forget(tab: BrowserTab, name: Str) {
+  tab.click("Forget {name}")
+  tab.click(css("dialog .danger", text: "Forget it"))
+}
+
+// The words of each notice, or of each of one kind, from the top.
+pub fn notices(tab: BrowserTab, kind: toasts.Kind? = none) -> List<Text> {
+  filter = kind.map(wanted => "[data-kind={wanted.name}]") else ""
+  tab.texts(css(".toast{filter} > span"))
+}
+
+pub fn warnings(tab: BrowserTab) -> List<Text> { notices(tab, kind: :warning) }

@@ -1,4 +1,4 @@
-import ./samples { knowing, fans_then_hops, stomps, stroke, twirl_and_hop }
+import ./samples { fans_then_hops, knowing, practicing, stomps, stroke, twirl_and_hop }
 
 // Drums this many beats, and lets the bird act at each.
 fn drum(edit bird: Bird, beats: Int, period: Int = 500, memory: Memory = Memory()) {
@@ -236,12 +236,6 @@ fn ready_for(bar: Str, seed: Int = 1) -> Bird {
   bird
 }
 
-fn practicing(move: Move) -> Memory {
-  var memory = Memory()
-  memory.applaud(move)
-  memory
-}
-
 test "once it has the count, every move begins with a Boom, after the shortest pause that it may" {
   bar = each("BT", "BTT", "BTDT")
   var bird = Bird(each(0..6))
@@ -287,13 +281,13 @@ test "after a move that's being practiced, the pause lasts three beats and on to
   )
   var bird = ready_for(bar)
   expect bird.ask_for(move) is none
-  expect watch(edit bird, bar.repeat(seen.size / bar.size), memory: practicing(move)) == seen
-  expect watch(edit bird, "B", memory: practicing(move)) != "."
+  expect watch(edit bird, bar.repeat(seen.size / bar.size), memory: practicing([move])) == seen
+  expect watch(edit bird, "B", memory: practicing([move])) != "."
 }
 
 test "a request begins within the pause, but a refused one leaves the pause as it was" {
   (earlier_times, news, seen) = each((0, none, "S--"), (2, some(News.refused(:bored)), "..."))
-  memory = practicing(stomps)
+  memory = practicing([stomps])
   var bird = ready_for("BTT")
   for _ in 0..earlier_times { bird.boredom.note(stomps) }
   expect bird.ask_for(stomps) is none and watch(edit bird, "BTTBTT", memory: memory) == "S---.."
@@ -341,13 +335,13 @@ test "when the count changes, the bird comes back in on the first of the new one
 test "keeping time that was planned for one count ends at the one of another" {
   var bird = ready_for("BTDT")
   expect bird.ask_for(stomps) is none
-  expect watch(edit bird, "BTBTB", memory: practicing(stomps)) == "S---."
+  expect watch(edit bird, "BTBTB", memory: practicing([stomps])) == "S---."
   expect bird.ask_for(stomps) is none
-  expect watch(edit bird, "TB", memory: practicing(stomps)) == ".S" and bird.ear.bar() == 2
+  expect watch(edit bird, "TB", memory: practicing([stomps])) == ".S" and bird.ear.bar() == 2
 }
 
 test "a pause in which the count is lost is made up to four beats" {
-  memory = practicing(stomps)
+  memory = practicing([stomps])
   var bird = ready_for("BTT")
   expect bird.ask_for(stomps) is none and watch(edit bird, "BTTBT", memory: memory) == "S---."
   bird.ear.drop_count()
@@ -361,7 +355,7 @@ test "keeping time of any length earns no applause, and has no part in boredom" 
   bird.refresh()
   expect bird.ask_for(move) is none
   for beat in 0..6 {
-    play(edit bird, bar[beat % bar.size..][..1], memory: practicing(move))
+    play(edit bird, bar[beat % bar.size..][..1], memory: practicing([move]))
     if beat == 2 { expect bird.take_applause() == move }
   }
 

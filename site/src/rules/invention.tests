@@ -1,4 +1,4 @@
-import ./samples { fanned_bows, knowing, stomps, twirl_and_hop, waltz_twirl }
+import ./samples { fanned_bows, knowing, practicing, stomps, twirl_and_hop, waltz_twirl }
 
 fn inventions(memory: Memory) -> List<Move> {
   var rng = random.new(1)
@@ -51,8 +51,7 @@ test "applause makes a gesture more common, without crowding out the rest" {
 }
 
 test "the wings join in once three moves have been learned" {
-  var memory = Memory()
-  for move in [stomps, fanned_bows, twirl_and_hop] { memory.applaud(move) }
+  var memory = practicing([stomps, fanned_bows, twirl_and_hop])
   _ = memory.nap()
   expect count_using(inventions(memory), gesture => gesture.part == :wings) == 0
   _ = memory.nap()

@@ -1,13 +1,12 @@
 import ./moves { Step }
 import ./salvage { read_whole }
-import ./samples { fanned_bows, fans_then_flaps, fans_then_hops, stomps, twirl_and_hop }
+import ./samples { fanned_bows, fans_then_flaps, fans_then_hops, practicing, stomps, twirl_and_hop }
 
 const noon = Moment.epoch() + 12h
 
 fn after_applauding(moves: [Move]) -> Memory {
-  var memory = Memory()
+  var memory = practicing(moves)
   memory.note_dancing(noon)
-  for move in moves { memory.applaud(move) }
   memory
 }
 

@@ -29,6 +29,12 @@ pub const fans_then_flaps = Move {
   steps: [Step { lead: :fan, partner: :stomp, beats: 4 }, Step { lead: :flap, beats: 4 }],
 }
 
+pub fn practicing(moves: [Move]) -> Memory {
+  var memory = Memory()
+  for move in moves { memory.applaud(move) }
+  memory
+}
+
 pub fn knowing(moves: [Move]) -> Memory {
   var memory = Memory()
   for move in moves {

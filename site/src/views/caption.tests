@@ -1,6 +1,6 @@
 import test_tabs { css }
 import ../music/speaker { Speaker }
-import ../visitor { Silence, applaud_a_move, arrive, drum }
+import ../visitor { Silence, applaud_a_move, arrive, drum, forget }
 
 with test_tabs, Speaker = Silence {}
 
@@ -16,10 +16,7 @@ test "what the caption says of a move is true" {
     match deed {
       :drum => drum(tab, 5)
       :applaud => tab.click("Applaud")
-      :forget => if tab.texts(css(".trick h3")).first() is some(name) {
-        tab.click("Forget {name}")
-        tab.click(css("dialog .danger"))
-      }
+      :forget => if tab.texts(css(".trick h3")).first() is some(name) { forget(tab, name) }
     }
 
     caption = tab.texts(css(".caption"))[0]

@@ -4,12 +4,12 @@ import test_tabs { BrowserTab, css, open_blank_tab, wait }
 import ../music/speaker { Speaker }
 import ../rules/body { Gesture }
 import ../rules/moves { Move, Step }
-import ../rules/memory { Memory }
 import ../rules/samples {
   fanned_bows, fans_then_flaps, fans_then_hops, knowing, stomps, twirl_and_hop,
 }
 import ../visitor {
-  Silence, applaud_a_move, arrive, arrive_knowing, arrive_with, ask_and_wait, billed, drum,
+  Silence, applaud_a_move, arrive, arrive_knowing, arrive_practicing, ask_and_wait, billed, drum,
+  forget, notices,
 }
 
 with test_tabs, Speaker = Silence {}
@@ -20,21 +20,12 @@ const bow = "Sunday Royal Bow"
 // The Stomp has three applause, and the Bow, which is newer, has one.
 const taught = [stomps, stomps, stomps, fanned_bows]
 
-fn forget(tab: BrowserTab, name: Str) {
-  tab.click("Forget {name}")
-  tab.click("Forget it")
-}
-
 fn undo(tab: BrowserTab, name: Str) {
   place = notices(tab).find(forgot(name)) else panic("it should have a notice")
   tab.click(css(":nth-child({place + 1} of .toast) button", text: "Undo"))
 }
 
 fn forgot(name: Str) -> Text { "Biscuit forgot the {name}." }
-
-fn notices(tab: BrowserTab) -> List<Text> {
-  tab.texts(css(".toast")).map(toast => copy toast.cut_text(" Undo").0)
-}
 
 // The name and applause on each card of a list, from the top.
 fn cards(tab: BrowserTab, list: Str = "repertoire") -> List<Text> {
@@ -103,9 +94,7 @@ test "each Forget has its own notice, and they can be undone in either order" {
 }
 
 test "a move that's brought back misses a nap that has ended, but not one that's going on" {
-  var memory = Memory()
-  for move in taught { memory.applaud(move) }
-  tab = arrive_with(json.encode(memory))
+  tab = arrive_practicing(taught)
   drum(tab, 20)
   forget(tab, stomp)
   tab.click("Nap")

@@ -5,7 +5,8 @@ import ../rules/samples {
   fanned_bows, fans_then_flaps, fans_then_hops, stomps, twirl_and_hop, waltz_twirl,
 }
 import ../visitor {
-  Silence, applaud_a_move, arrive, arrive_knowing, arrive_with, ask_and_wait, billed, drum,
+  Silence, applaud_a_move, arrive, arrive_knowing, arrive_practicing, arrive_with, ask_and_wait,
+  billed, drum, forget,
 }
 
 with test_tabs, Speaker = Silence {}
@@ -41,8 +42,7 @@ test "a move is forgotten only if the person is sure" {
   tab.click("Forget Outback Stomp")
   tab.click("Cancel")
   expect tab.count(css(".trick")) == 2
-  tab.click("Forget Outback Stomp")
-  tab.click(css("dialog .danger"))
+  forget(tab, "Outback Stomp")
   expect tab.texts(css(".trick h3")) == ["Sunday Royal Bow"]
 }
 
@@ -72,17 +72,9 @@ test "two tabs teach the same bird" {
   }
 
   for tab in [first, second] { tab.press("space") }
-  names = [second, first].flat_map(tab => tab.texts(css(".billing strong")))
-  expect names.size == 2
+  names = [second, first].map(tab => billed(tab))
+  expect not names.has("")
   for tab in [first, second] { expect tab.texts(css("#practicing h3")) == names }
-}
-
-test "a damaged save gives a new bird that can still learn" {
-  tab = arrive()
-  tab.store(:local, "cockatoo", `{"tricks":[[{"steps":[]},{}]]}`)
-  tab.reload()
-  name = applaud_a_move(tab)
-  expect tab.texts(css(".trick h3")) == [name]
 }
 
 test "a move that's asked for in silence is danced first" {
@@ -125,8 +117,7 @@ test "a request that turns out to be too fast is refused as its light goes out, 
 test "the bird says nothing of a request for a move that has since been forgotten" {
   tab = arrive_knowing([twirl_and_hop])
   tab.click("Ask for Bonza Pogo Twirl")
-  tab.click("Forget Bonza Pogo Twirl")
-  tab.click(css("dialog .danger"))
+  forget(tab, "Bonza Pogo Twirl")
   wait(2s)
   tab.click("Galah Galop")
   while not tab.is_visible("Trying something new") { wait(100ms) }
@@ -182,7 +173,7 @@ test "over the Waltz, a request keeps its light on until the next one" {
 }
 
 test "over the Waltz, a four-beat move that's being practiced is followed by five of keeping time" {
-  tab = arrive_with(older_save([stomps]))
+  tab = arrive_practicing([stomps])
   play_the_waltz_at_120(tab)
   ask_and_wait(tab, "Outback Stomp")
   expect wait_out(tab, "Outback Stomp") == 2s and wait_out(tab, "") == 2500ms
@@ -198,9 +189,10 @@ test "over the Galop, a three-beat twirl is one swing, and then a beat of keepin
   expect tab.is_visible("Keeping time") and 300ms <= wait_out(tab, "") <= 400ms
 }
 
-// A save from before names were saved, in which these moves are being practiced.
-fn older_save(moves: [Move]) -> Text {
-  entries = moves.map(move => json.fill(`[?, {"cheers": 1, "is_learned": false}]`, move))
+// A save from before names were saved, with two moves that have the same usual name.
+fn older_save_of_twins() -> Text {
+  twins = [fans_then_hops, fans_then_flaps]
+  entries = twins.map(move => json.fill(`[?, {"cheers": 1, "is_learned": false}]`, move))
   `{"tricks":[` + entries.join(",") + `],"visit":1}`
 }
 
@@ -208,7 +200,7 @@ const first_twin = "Velvet Thunder Sunburst"
 const second_twin = "Velvet Thunder Sunburst No. 2"
 
 test "the later of two twins in an older save is No. 2, everywhere on the page" {
-  tab = arrive_with(older_save([fans_then_hops, fans_then_flaps]))
+  tab = arrive_with(older_save_of_twins())
   expect tab.texts(css(".trick h3")) == [second_twin, first_twin]
   expect tab.texts(css(".steps"))[0] == "crest fans with stomps, then flaps"
   tab.click("Ask for {second_twin}")
@@ -223,21 +215,19 @@ test "the later of two twins in an older save is No. 2, everywhere on the page" 
 }
 
 test "a twin keeps its name when the other is forgotten" {
-  tab = arrive_with(older_save([fans_then_hops, fans_then_flaps]))
-  tab.click("Forget {first_twin}")
-  tab.click(css("dialog .danger"))
+  tab = arrive_with(older_save_of_twins())
+  forget(tab, first_twin)
   tab.reload()
   expect tab.texts(css(".trick h3")) == [second_twin]
 }
 
 test "a forgotten twin that's applauded again takes the first name that's free" {
-  tab = arrive_with(older_save([fans_then_hops, fans_then_flaps]))
+  tab = arrive_with(older_save_of_twins())
   tab.click("Ask for {second_twin}")
   drum(tab, 9)
   for name in [second_twin, first_twin] {
-    expect tab.texts(css(".billing strong")) == [second_twin]
-    tab.click("Forget {name}")
-    tab.click(css("dialog .danger"))
+    expect billed(tab) == second_twin
+    forget(tab, name)
   }
 
   expect tab.is_visible("Like the {first_twin}? Applaud to keep it.")
