@@ -1,10 +1,13 @@
 // Whether things fit their panels and the screen, which takes a real browser.
 import json
-import test_tabs { BoundingBox, BrowserTab, becomes_true, css, open_blank_tab, wait }
+import test_tabs { BoundingBox, BrowserTab, becomes_true, css, wait }
 import ./music/speaker { Speaker }
+import ./rules/body { Gesture }
 import ./rules/moves { Move, Step }
 import ./rules/samples { fanned_bows, knowing, stomps, twirl_and_hop }
-import ./visitor { Silence, ask_and_wait, shown_count }
+import ./visitor {
+  Silence, arrive, arrive_knowing, arrive_with, ask_and_wait, notices, shown_count,
+}
 
 with test_tabs, Speaker = Silence {}
 
@@ -23,12 +26,13 @@ fn save_with_long_move() -> Text {
   json.encode(memory).replace(memory.name_of(long_move), long_name)
 }
 
-fn open_narrow(width: Int, has_touch: Bool, save: Str?) -> BrowserTab {
-  tab = open_blank_tab()
-  if has_touch { tab.add_touch_screen() }
-  tab.resize(width, 568)
-  tab.store(:local, "cockatoo", save)
-  tab.visit("/")
+fn many_moves() -> List<Move> {
+  Gesture.all[1..7].map(lead => Move { steps: [Step { lead, beats: 4 }] })
+}
+
+// Frames are slow in a real browser, so this tab has few.
+fn open_on(width: Int, height: Int, has_touch: Bool, save: Str?) -> BrowserTab {
+  tab = arrive_with(save, screen: (width, height), has_touch: has_touch)
   tab.set_frame_rate(4)
   tab
 }
@@ -52,7 +56,7 @@ fn are_within(tab: BrowserTab, selector: Str, outer: BoundingBox) -> Bool {
 test "on a narrow phone the jukebox fits, and so does a notice, whose Undo can be tapped" {
   set_time_limit(2m)
   width = each(320, 344)
-  tab = open_narrow(width, true, json.encode(knowing([stomps, fanned_bows, twirl_and_hop])))
+  tab = open_on(width, 568, true, json.encode(knowing([stomps, fanned_bows, twirl_and_hop])))
   expect not tab.overflows_horizontally(css("html"))
   expect are_within(tab, ".jukebox *", tab.bounding_box(css(".jukebox")))
   tab.scroll_by(css(".jukebox"), 0.0, 5000.0)
@@ -76,7 +80,7 @@ fn expect_billing_to_fit(tab: BrowserTab) {
 test "on a narrow stage, the heading, name and dots of a move are clear of the edge and the tempo" {
   set_time_limit(2m)
   is_new = each(true, false)
-  tab = open_narrow(320, false, if is_new { none } else { save_with_long_move() })
+  tab = open_on(320, 568, false, if is_new { none } else { save_with_long_move() })
   tab.click("Wattle Waltz")
   expect becomes_true(20s, () => shown_count(tab) == "in 3")
   if is_new {
@@ -111,7 +115,7 @@ test "from 320 pixels up, everything fits its panel and the screen, even with th
   save = save_with_long_move()
     .replace(`"visit":1`, `"visit":999999`)
     .replace(`"cheers":1`, `"cheers":999999`)
-  tab = open_narrow(320, each(true, false), save)
+  tab = open_on(320, 568, each(true, false), save)
   tab.type("Your bird's name", "W".repeat(14))
   tab.click("Wattle Waltz")
   expect becomes_true(20s, () => shown_count(tab) == "in 3")
@@ -138,4 +142,99 @@ test "from 320 pixels up, everything fits its panel and the screen, even with th
       expect_panels_to_fit(tab, [panel], width)
     }
   }
+}
+
+test "on a phone, the guide opens at its top" {
+  set_time_limit(2m)
+  tab = arrive()
+  tab.resize(360, 640)
+  tab.click("How it works")
+  expect tab.bounding_box(css("dialog[open] h2")).y > 0.0
+}
+
+test "on a phone the page fits, and the bird stays in sight above the jukebox" {
+  tab = arrive_knowing([fanned_bows, twirl_and_hop])
+  tab.resize(360, 740)
+  tab.click("Billabong Boogie")
+  tab.scroll_by(css(".jukebox"), 0.0, 500.0)
+  wait(1s)
+  expect not tab.overflows_horizontally(css("html"))
+    and not tab.overflows_horizontally(css(".records"))
+  expect tab.bounding_box(css(".stage")).y == 0.0
+}
+
+test "on a phone, the count and all four paces have room" {
+  set_time_limit(2m)
+  tab = arrive_knowing([stomps, fanned_bows, twirl_and_hop])
+  tab.resize(each(320, 390), 740)
+  tab.click("Galah Galop")
+  wait(5s)
+  expect shown_count(tab) == "in 2"
+  expect not tab.bounding_box(css(".count")).overlaps(tab.bounding_box(css(".billing")))
+  expect not tab.overflows_horizontally(css(".paces"))
+  lines = tab.bounding_boxes(css(".paces span"))
+  expect lines.size == 4 and lines.all(line => line.y == lines[0].y and line.height < 20.0)
+}
+
+const last_button = "#repertoire li:last-child button:last-child"
+
+test "in a narrow window, a tune that gets the focus isn't behind the stage" {
+  set_time_limit(2m)
+  tab = arrive_knowing(many_moves())
+  tab.resize(900, 800)
+  tab.focus(css(last_button))
+  while not tab.is_focused("Galah Galop") { tab.press("shift+tab") }
+  expect not tab.bounding_box("Galah Galop").overlaps(tab.bounding_box(css(".stage")))
+}
+
+test "the keyboard reaches every control, and each is in sight while it has the focus" {
+  set_time_limit(5m)
+  (width, height) = each((360, 740), (900, 800), (900, 500), (1280, 800))
+  tab = arrive_knowing(many_moves())
+  tab.resize(width, height)
+  tab.focus(css(last_button))
+  controls = tab.count(css("button, input:enabled"))
+  for (key, end) in [("shift+tab", "How it works"), ("tab", css(last_button))] {
+    for _ in 1..controls {
+      tab.press(key)
+      focused = tab.bounding_box(css(":focus"))
+      expect 0.0 < focused.y + focused.height / 2.0 < F64(height)
+      expect not focused.overlaps(tab.bounding_box(css(".stage")))
+    }
+
+    expect tab.is_focused(end)
+  }
+}
+
+fn is_clear_of_notices(tab: BrowserTab, target: Str) -> Bool {
+  not tab.bounding_box(target).overlaps(tab.bounding_box(css(".toasts")))
+}
+
+test "by touch, notices that pile up fit the screen, and hide neither a card nor the question" {
+  set_time_limit(5m)
+  (width, height) = each((320, 568), (360, 740), (740, 360), (1280, 720))
+  memory = knowing(many_moves())
+  names = memory.repertoire().map(move => memory.name_of(move))
+  tab = open_on(width, height, true, json.encode(memory))
+
+  // Each of these has the last card, in its turn.
+  for at, name in names {
+    tab.focus("Forget {name}")
+    expect at == 0 or is_clear_of_notices(tab, "Forget {name}")
+    tab.tap("Forget {name}")
+    expect at == 0 or is_clear_of_notices(tab, "Forget it")
+    tab.tap("Forget it")
+  }
+
+  pile = tab.bounding_box(css(".toasts"))
+  expect pile.x >= 0.0 and pile.x + pile.width <= F64(width) and pile.y + pile.height <= F64(height)
+  expect not tab.overflows_horizontally(css(".toasts"))
+  oldest = css(":nth-last-child(1 of .toast) button", text: "Undo")
+  for _ in names {
+    expect tab.bounding_box(oldest).height >= 40.0
+    tab.tap(oldest)
+    wait(1s)
+  }
+
+  expect tab.texts(css("#repertoire h3")) == names.reversed() and notices(tab).is_empty()
 }

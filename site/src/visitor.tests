@@ -33,9 +33,11 @@ pub fn arrive_practicing(moves: [Move]) -> BrowserTab {
   arrive_with(json.encode(practicing(moves)))
 }
 
-// Opens the page with this text already saved.
-pub fn arrive_with(save: Str) -> BrowserTab {
+// Opens the page with this text already saved, if there's any. `screen` is a width and a height.
+pub fn arrive_with(save: Str?, screen: (Int, Int)? = none, has_touch: Bool = false) -> BrowserTab {
   tab = open_blank_tab()
+  if has_touch { tab.add_touch_screen() }
+  if screen is some((width, height)) { tab.resize(width, height) }
   tab.store(:local, "cockatoo", save)
   tab.visit("/")
   tab.set_frame_rate(10)

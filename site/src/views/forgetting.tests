@@ -1,9 +1,7 @@
 // Undoing a Forget, which tricks.stet offers.
 import json
-import test_tabs { BrowserTab, css, open_blank_tab, wait }
+import test_tabs { BrowserTab, css, wait }
 import ../music/speaker { Speaker }
-import ../rules/body { Gesture }
-import ../rules/moves { Move, Step }
 import ../rules/samples {
   fanned_bows, fans_then_flaps, fans_then_hops, knowing, stomps, twirl_and_hop,
 }
@@ -205,42 +203,4 @@ test "from the keyboard, F8 and Enter undo, and the keys then drum again" {
   expect cards(tab) == ["{stomp} ♥ 3", "{bow} ♥ 1"] and Speaker.play.calls.is_empty()
   tab.press("j")
   expect Speaker.play.calls.size == 1
-}
-
-fn is_clear_of_notices(tab: BrowserTab, target: Str) -> Bool {
-  not tab.bounding_box(target).overlaps(tab.bounding_box(css(".toasts")))
-}
-
-test "by touch, notices that pile up fit the screen, and hide neither a card nor the question" {
-  set_time_limit(5m)
-  (width, height) = each((320, 568), (360, 740), (740, 360), (1280, 720))
-  memory = knowing(Gesture.all[1..7].map(lead => Move { steps: [Step { lead, beats: 4 }] }))
-  names = memory.repertoire().map(move => memory.name_of(move))
-  tab = open_blank_tab()
-  tab.add_touch_screen()
-  tab.resize(width, height)
-  tab.store(:local, "cockatoo", json.encode(memory))
-  tab.visit("/")
-  tab.set_frame_rate(4)
-
-  // Each of these has the last card, in its turn.
-  for at, name in names {
-    tab.focus("Forget {name}")
-    expect at == 0 or is_clear_of_notices(tab, "Forget {name}")
-    tab.tap("Forget {name}")
-    expect at == 0 or is_clear_of_notices(tab, "Forget it")
-    tab.tap("Forget it")
-  }
-
-  pile = tab.bounding_box(css(".toasts"))
-  expect pile.x >= 0.0 and pile.x + pile.width <= F64(width) and pile.y + pile.height <= F64(height)
-  expect not tab.overflows_horizontally(css(".toasts"))
-  oldest = css(":nth-last-child(1 of .toast) button", text: "Undo")
-  for _ in names {
-    expect tab.bounding_box(oldest).height >= 40.0
-    tab.tap(oldest)
-    wait(1s)
-  }
-
-  expect tab.texts(css("#repertoire h3")) == names.reversed() and notices(tab).is_empty()
 }

@@ -1,7 +1,7 @@
 import test_tabs { BrowserTab, css, wait }
 import ../music/speaker { Speaker }
 import ../rules/samples { fanned_bows, stomps, twirl_and_hop }
-import ../visitor { Silence, arrive, arrive_knowing, drum, drum_rhythm, shown_count }
+import ../visitor { Silence, arrive, arrive_knowing, drum, drum_rhythm }
 
 with test_tabs, Speaker = Silence {}
 
@@ -59,17 +59,4 @@ test "the wings' pace is shown once the bird has found them" {
   tab = arrive_knowing([stomps, fanned_bows, twirl_and_hop][..known])
   drum(tab, 5, gap: 350ms)
   expect tab.texts(css(".paces li"))[3..] == if has_wings { ["Wings quarter time"] } else { [] }
-}
-
-test "on a phone, the count and all four paces have room" {
-  set_time_limit(2m)
-  tab = arrive_knowing([stomps, fanned_bows, twirl_and_hop])
-  tab.resize(each(320, 390), 740)
-  tab.click("Galah Galop")
-  wait(5s)
-  expect shown_count(tab) == "in 2"
-  expect not tab.bounding_box(css(".count")).overlaps(tab.bounding_box(css(".billing")))
-  expect not tab.overflows_horizontally(css(".paces"))
-  lines = tab.bounding_boxes(css(".paces span"))
-  expect lines.size == 4 and lines.all(line => line.y == lines[0].y and line.height < 20.0)
 }
