@@ -8,7 +8,7 @@ Tap rhythms for a cockatoo that finds the beat, invents moves, and develops a st
 
 ## How to play
 
-- **Drum** on the letter keys of any alphabet, or on the pads. Four even taps are enough, from 50 to 200 beats a minute. The bird lets go of the pulse after 2.6 seconds of silence, or if it keeps hearing fewer than four taps in five seconds, and then it stops at once, even in mid-beat. The strip under the stage shows what the bird heard, and where it expects the next beats, with the ones marked. Beside that is each part's pace, including the wings' once it has found them.
+- **Drum** on the letter keys of any alphabet, or on the pads. Four even taps are enough, from 50 to 200 beats a minute, unless it still has a swing in mind: three seconds after a swing at 100, taps 400 ms apart need a fifth. The bird lets go of the pulse after 2.6 seconds of silence, or if it keeps hearing fewer than four taps in five seconds, and then it stops at once, even in mid-beat. The strip under the stage shows what the bird heard, and where it expects the next beats, with the ones marked. Beside that is each part's pace, including the wings' once it has found them.
 - **Drum a count** by striking the Boom on the first beat of each bar, the one, and other drums on the rest. Boom Tak is in 2, Boom Tak Tak is in 3, and Boom Tak Dum Tak is in 4, and the stage says which. **The bird knows a bar only by its Boom,** so no accent, melody or other drum gives it a count.
 - **Applaud** with Space, to keep a move. Since Space is taken, Enter presses the button that has the focus. Applause counts once for each performance. It goes to the previous move for the first 0.6 seconds of a new one, and may come up to 5 seconds late.
 - **Let it nap,** once it has danced 16 beats, and the two most applauded new moves stick. A drum that's struck in the nap, or a tune that's started in it, spoils it if it's heard after the first of its six seconds, even if Nap is pressed again. A tune that was stopped by the nap, or before it, never does, however much the speaker lags. Half an hour without dancing, timed to within 10 seconds, makes them all stick, and starts a new visit. With three moves learned, it finds its wings.
@@ -105,7 +105,7 @@ The proofs are about calls that return, and don't rule out a panic. Those about 
 - Proved: of the changes that the memory allows, only forgetting loses a move or its applause. That leaves the other moves alone, and the page asks first.
 - Only tested: that the page speaks a refusal, saves earned applause exactly once, stops the tune for a nap, teaches moves only after a whole nap or a rest, and forgets the move that it asked about.
 - Only tested: which move wins a tie, the pull of applause on new inventions, and that a tune gets more of the repertoire than drums do. So are noticing a rest, saving, and that the page never replaces the whole memory, unless the save is damaged.
-- Neither proved nor tested: that applause doesn't clear boredom, and that a waiting request outlasts a nap.
+- Only tested: that applause on the page clears neither boredom nor tiredness, and that a waiting request outlasts a nap.
 
 **Undo brings back only a move that was forgotten, and only once. It never changes or loses another move.**
 - Proved: forgetting hands over the move just as it was kept, and nothing if it wasn't. The page undoes only after a notice's button has been pressed.

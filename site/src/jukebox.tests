@@ -52,6 +52,17 @@ test "one tune replaces another, and a second press stops it" {
   expect guess(tab) == "" and Speaker.play.calls.size == played
 }
 
+test "a tune that's stopped has no tempo to move, and starts again at its own" {
+  tab = arrive()
+  tab.click("Billabong Boogie")
+  tab.type("Tempo", "160")
+  expect tab.texts(css(".tempo")) == ["160 bpm"]
+  tab.click("Billabong Boogie")
+  expect tab.is_disabled("Tempo")
+  tab.click("Billabong Boogie")
+  expect tab.texts(css(".tempo")) == ["116 bpm"]
+}
+
 test "the bird performs its repertoire, but not a move that the tune is too fast for" {
   tab = arrive_knowing([stomps, fanned_bows, twirl_and_hop])
   tab.click("Galah Galop")

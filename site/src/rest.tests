@@ -1,7 +1,9 @@
 import test_tabs { BrowserTab, css, wait }
 import ./music/speaker { Speaker }
-import ./rules/samples { fanned_bows, stomps }
-import ./visitor { Silence, applaud_a_move, arrive, arrive_knowing, drum, guess }
+import ./rules/samples { fanned_bows, stomps, twirl_and_hop }
+import ./visitor {
+  Silence, applaud_a_move, arrive, arrive_knowing, arrive_practicing, drum, guess, notices,
+}
 
 with test_tabs, Speaker = Silence {}
 
@@ -64,6 +66,21 @@ test "time away makes a move stick, and a reload doesn't" {
   later = arrive()
   expect later.count(css("#repertoire li")) == 3
   expect later.has_text(css(".toast"), "wings can dance too")
+}
+
+test "a full rest teaches every move, and tells of the rest, the moves and the wings" {
+  tab = arrive_practicing([stomps, fanned_bows, twirl_and_hop])
+  drum(tab, 5)
+  expect tab.is_visible("Keeping time")
+  tab.close()
+  wait(31m)
+  later = arrive()
+  expect later.is_visible("Visit 2") and later.count(css("#repertoire li")) == 3
+  expect notices(later).reversed() == [
+    "Welcome back! Biscuit has had a good long rest.",
+    "Biscuit learned 3 moves!",
+    "Biscuit has found out that wings can dance too!",
+  ]
 }
 
 test "a full rest is counted from the end of the dancing, and not from its start" {

@@ -1,6 +1,6 @@
-import test_tabs { css, wait }
+import test_tabs { BrowserTab, css, wait }
 import ../music/speaker { Speaker }
-import ../visitor { Silence, arrive, drum_rhythm, guess, shown_count }
+import ../visitor { Silence, arrive, drum, drum_rhythm, guess, shown_count }
 
 with test_tabs, Speaker = Silence {}
 
@@ -43,14 +43,35 @@ test "the stage gives each tune's count" {
   expect shown_count(tab) == count
 }
 
-test "the stage gives a swing's own tempo and count" {
-  tab = arrive()
+// Drums eight bars of Boom Tak Dum Tak at 100 beats a minute, with a Tik late in each beat.
+fn drum_a_swing(tab: BrowserTab) {
   for key in "djfj".repeat(8).chars {
     tab.press("{key}")
     wait(400ms)
     tab.press("k")
     wait(200ms)
   }
+}
 
+test "the stage gives a swing's own tempo and count, and keeps them as the beat goes straight" {
+  tab = arrive()
+  drum_a_swing(tab)
   expect tab.texts(css(".guess span")) == ["100 bpm in 4"] and tab.is_visible("got it!")
+  for key in "djfj".repeat(8).chars {
+    tab.press("{key}")
+    for _ in 0..6 {
+      wait(100ms)
+      expect tab.texts(css(".guess span")) == ["100 bpm in 4"]
+    }
+  }
+}
+
+test "three seconds after a swing, taps as far apart as its long gaps need a fifth" {
+  tab = arrive()
+  drum_a_swing(tab)
+  wait(2800ms)
+  drum(tab, 4, gap: 400ms)
+  expect guess(tab) == "?"
+  drum(tab, 1, gap: 400ms)
+  expect guess(tab) == "150"
 }

@@ -85,6 +85,51 @@ test "a move that's asked for in silence is danced first" {
   expect applaud_a_move(tab) == name
 }
 
+// The moves whose Ask is lit.
+fn requested(tab: BrowserTab) -> List<Text> { tab.texts(css(".trick:has(.requested) h3")) }
+
+// Drums until the bird begins a move, of which it must say nothing new, and returns its name.
+fn first_move(tab: BrowserTab, gap: Duration = 500ms) -> Text {
+  var said = tab.texts(css(".bubble"))
+  while billed(tab) == "" {
+    drum(tab, 1, gap: gap)
+    if tab.count(css(".bubble")) == 0 { said = [] }
+    expect tab.texts(css(".bubble")) == said
+  }
+
+  billed(tab)
+}
+
+test "a request outlasts a nap" {
+  tab = arrive_knowing([stomps])
+  drum(tab, 20)
+  wait(3s)
+  expect tab.is_visible("ready for one") and not tab.is_visible("Bored of this for now")
+  tab.click("Ask for Outback Stomp")
+  expect tab.texts(css(".bubble")) == ["Music, please!"]
+  tab.click("Nap")
+  wait(7s)
+  expect tab.is_visible("not sleepy yet") and requested(tab) == ["Outback Stomp"]
+  expect first_move(tab) == "Outback Stomp" and requested(tab).is_empty()
+}
+
+test "a second request takes the place of the first, of which the bird says nothing" {
+  tab = arrive_knowing([stomps, fanned_bows])
+  for name in ["Outback Stomp", "Sunday Royal Bow"] { tab.click("Ask for {name}") }
+  expect requested(tab) == ["Sunday Royal Bow"]
+  wait(2s)
+  expect tab.count(css(".bubble")) == 0 and first_move(tab) == "Sunday Royal Bow"
+}
+
+test "a request that's refused leaves the one that was waiting" {
+  tab = arrive_knowing([stomps, twirl_and_hop])
+  tab.click("Ask for Outback Stomp")
+  drum(tab, 5, gap: 400ms)
+  tab.click("Ask for Bonza Pogo Twirl")
+  expect tab.texts(css(".bubble")) == ["Too fast for it!"] and requested(tab) == ["Outback Stomp"]
+  expect first_move(tab, gap: 400ms) == "Outback Stomp"
+}
+
 test "a request is refused if the tune is too fast for it" {
   tab = arrive_knowing([twirl_and_hop])
   tab.click("Wattle Waltz")
@@ -139,6 +184,18 @@ test "asking for a move over and over bores the bird, until it has had a nap" {
   tab.click("Nap")
   wait(7s)
   expect not tab.is_visible("Bored of this for now")
+}
+
+test "applause cures neither boredom nor tiredness" {
+  tab = arrive_knowing([stomps])
+  tab.click("Billabong Boogie")
+  for _ in 0..3 { ask_and_wait(tab, "Outback Stomp") }
+  wait(1s)
+  tab.press("space")
+  expect tab.texts(css(".facts")) == ["4 beats · ♥ 2"]
+  expect tab.is_visible("Bored of this for now") and tab.is_visible("ready for one")
+  tab.click("Ask for Outback Stomp")
+  expect tab.texts(css(".bubble")) == ["Bored of that!"]
 }
 
 // Waits until another move, or none, is being danced, and returns how long that took.
