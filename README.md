@@ -43,7 +43,7 @@ From 70 to 180 beats a minute, when sounds come long, short, long, short, and th
 - Every move begins on a one, and until then the bird keeps time, for as few beats as that takes. Keeping time earns no applause, and has no part in boredom.
 - After a move that it hasn't learned, it keeps time for at least three beats, and on to the next one. With no count that pause is four beats, and one in which the count is lost lasts at least four.
 - A request begins on the first one at which no move is under way, even within that pause. Its light stays on until then, and that's when it's refused if it has become too fast or boring.
-- It invents only moves that last whole bars. In 3 their steps last 1, 2 or 3 beats, and otherwise 1, 2 or 4. A part may take all three beats of a step for one swing, which the strip calls waltz time.
+- It invents only moves that last whole bars. In 3 their steps last 1, 2 or 3 beats, and otherwise 1, 2 or 4. A part may take all three beats of a step for one cycle of its gesture, out and back, which the strip calls waltz time.
 - Any kept move can be danced to any count, or to none, but it favors those that last whole bars. That doesn't change how often it invents.
 
 ### Undoing a Forget
@@ -75,7 +75,7 @@ The proofs are about calls that return, and don't rule out a panic. Those about 
 - Nothing checks that the browser reports its lag truly, or the few lines that copy that report from it and hand it the notes. If it doesn't say which sound is being heard, a note can be half a buffer out. The bird still hears the notes that were already queued when the audio was suspended, and it hears a tap as it's made, however late the speaker is.
 
 **It chooses moves that its body can finish at the estimated tempo.** The time that each gesture needs is given by the table in body.stet.
-- Proved: it starts only moves that fit its estimate at that moment. However the tempo then changes, no swing is rushed, and each step is filled with whole swings. Each part takes the pace that strained it least when the move was chosen. Keeping time may stop in mid-swing, when a count that's new brings the one sooner.
+- Proved: it starts only moves that fit its estimate at that moment. However the tempo then changes, no cycle is rushed, and each step is filled with whole cycles. Each part takes the pace that strained it least when the move was chosen. Keeping time may stop in mid-cycle, when a count that's new brings the one sooner.
 - Proved: a move that's invented for a count lasts whole bars of it. It has no step of four beats in 3, and none of three otherwise.
 - Checked as it runs: each idea for a move is checked as it's chosen, and the bird just keeps time if one fails.
 - Only tested: that it invents for the count that it has heard, that its ideas pass that check, that it does invent three-beat steps, that it favors kept moves of whole bars, that the least strain is the nearest to a part's own speed, that the drawing follows the pace, and the top tempo on each card.
@@ -134,5 +134,7 @@ It's all in site/src.
 | picture/ | Poses, the cockatoo and the scenery |
 | views/ | The panels and controls |
 | The top | The page's state. perch.stet has the frame loop, and app.stet the claims about the whole page. |
+
+In the code, keeping time is a `groove`, and a kept move is a `Trick`.
 
 It uses Stet's look, icons, dialog, toasts, tooltips and shortcuts. It leaves out data_table and sortable, since the moves are picture cards with no columns to compare or order to set, and tabs, since it helps to see both lists as a move passes from one to the other. It also leaves out the shortcuts' help sheet, which would list 26 drum keys.

@@ -87,7 +87,7 @@ task record_dancing {
   }
 }
 
-// Another tab may be the one that notices a rest, so this goes by the count of visits.
+// Another tab may be the one that notices a rest, so this goes by the tally of visits.
 task refresh_for_each_visit {
   restart on saved.memory.visit
 

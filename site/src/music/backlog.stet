@@ -3,7 +3,7 @@
 import ./synth { Note, Voice }
 
 // Audio that has been allowed may take this long to start. After that it must have been refused.
-const patience_ms = 1000
+const longest_wait_ms = 1000
 
 // Notes that are asked for this close together are meant to sound together.
 const together_ms = 50
@@ -35,12 +35,12 @@ pub fn Backlog.ask_again(edit self, voice: Voice, now: Int) {
 }
 
 pub fn Backlog.is_waiting(self, now: Int) -> Bool {
-  @held.any(held => held.is_asked_for(now, patience_ms))
+  @held.any(held => held.is_asked_for(now, longest_wait_ms))
 }
 
 // The audio is running, so this gives up the notes that are still wanted.
 pub fn Backlog.release(edit self, now: Int) -> List<Note> {
-  wanted = @held.filter(held => held.is_asked_for(now, patience_ms))
-  @held.retain(held => not held.is_asked_for(now, patience_ms))
+  wanted = @held.filter(held => held.is_asked_for(now, longest_wait_ms))
+  @held.retain(held => not held.is_asked_for(now, longest_wait_ms))
   wanted.map(held => held.note)
 }

@@ -30,13 +30,13 @@ pub data Pose {
 
 pub Pose is vector
 
-// Where a swing has got to, as several curves.
-data Swing {
-  // This is 1 where one swing meets the next, and 0 halfway.
+// Where a cycle has got to, as several curves.
+data Phase {
+  // This is 1 where one cycle meets the next, and 0 halfway.
   hit: F64,
   // This rises from 0 to 1 and drops back, like a ball that bounces.
   arc: F64,
-  // This travels between 1 and -1, crossing once in each swing.
+  // This travels between 1 and -1, crossing once in each cycle.
   side: F64,
   // These two take turns at being `arc`.
   left: F64,
@@ -44,29 +44,29 @@ data Swing {
   angle: F64,
 }
 
-fn swing_at(swings: F64) -> Swing {
-  (wave, side) = ((pi * swings).sin(), (pi * swings).cos())
-  Swing {
+fn phase_at(cycles: F64) -> Phase {
+  (wave, side) = ((pi * cycles).sin(), (pi * cycles).cos())
+  Phase {
     hit: side * side,
     arc: wave.abs(),
     side,
     left: max(wave, 0.0),
     right: max(-wave, 0.0),
-    angle: tau * swings,
+    angle: tau * cycles,
   }
 }
 
 pub fn of_dance(dance: Dance, now: Int) -> Pose {
   var pose = Pose {}
   for part in Part.all {
-    pose += of_gesture(dance.step().gesture_of(part), dance.swings_of(part, now))
+    pose += of_gesture(dance.step().gesture_of(part), dance.cycles_of(part, now))
   }
 
   pose
 }
 
-pub fn of_gesture(gesture: Gesture, swings: F64) -> Pose {
-  Swing { hit, arc, side, left, right, angle } = swing_at(swings)
+pub fn of_gesture(gesture: Gesture, cycles: F64) -> Pose {
+  Phase { hit, arc, side, left, right, angle } = phase_at(cycles)
   match gesture {
     :nod => Pose { head_y: 24.0 * hit - 8.0, tilt: 5.0 * side, body_y: 6.0 * hit }
     :bow => Pose { head_y: 84.0 * hit - 10.0, tilt: 24.0 * hit, body_y: 14.0 * hit, eyelids: hit }
@@ -146,7 +146,7 @@ pub const listening = Pose { head_x: -16.0, head_y: 6.0, tilt: -24.0, lean: -4.0
 // Makes a smooth journey from side to side into a quick one, with a pause at each end.
 fn snap(side: F64) -> F64 { (3.0 * side).tanh() }
 
-// A foot swings outward as it rises, since it hangs from the hip.
+// A foot moves outward as it rises, since it hangs from the hip.
 fn lift_feet(left: F64, right: F64) -> Pose {
   outward = 0.009 * (left - right) * (left - right)
   Pose {

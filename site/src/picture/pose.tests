@@ -19,7 +19,7 @@ test "each step of a move is drawn with its own gestures, at their own paces" {
     Step { lead: :bow, partner: :patter, beats: 2 },
   ]
 
-  // For each beat, the gestures, and the swings that they've made a quarter of the way through it.
+  // For each beat, the gestures, and the cycles that they've made a quarter of the way through it.
   beats: List<List<(Gesture, F64)>> = [
     [(:nod, 0.25), (:stomp, 0.25), (:flick, 0.25), (:shrug, 0.25)],
     [(:nod, 0.25), (:tap, 0.5), (:ripple, 0.25), (:flap, 0.25)],
@@ -31,7 +31,7 @@ test "each step of a move is drawn with its own gestures, at their own paces" {
   var dance = Dance(Move { steps }, pulse, 0)
   for beat, gestures in beats {
     var expected = Pose {}
-    for (gesture, swings) in gestures { expected += of_gesture(gesture, swings) }
+    for (gesture, cycles) in gestures { expected += of_gesture(gesture, cycles) }
     expect of_dance(dance, 400 * beat + 100) == expected
     dance = dance.after_beat(pulse) else dance
   }

@@ -1,7 +1,7 @@
-// What a cockatoo's body can do, and how fast. A swing is one whole gesture, out and back.
+// What a cockatoo's body can do, and how fast. A cycle is one whole gesture, out and back.
 import ./pulse { Period }
 
-// Each part is like a pendulum, with a length of swing that comes easiest.
+// Each part is like a pendulum, with a length of cycle that comes easiest.
 pub table Part | label: Str | comfortable_ms: Int {
   head         | "Head"     | 620
   feet         | "Feet"     | 230
@@ -9,7 +9,7 @@ pub table Part | label: Str | comfortable_ms: Int {
   wings        | "Wings"    | 1200
 }
 
-// No swing of a gesture can take less than its `quickest_ms`.
+// No cycle of a gesture can take less than its `quickest_ms`.
 pub table Gesture | part: Part | quickest_ms: Int | label: Str {
   nod             | :head      | 260              | "nods"
   bow             | :head      | 520              | "bows"
@@ -42,7 +42,7 @@ pub table idle_gesture(part: Part) -> Gesture {
   :wings => :shrug
 }
 
-// How long a swing lasts, measured against the beat.
+// How long a cycle lasts, measured against the beat.
 pub table Pace | half_beats: Int | label: Str {
   double       | 1               | "double time"
   single       | 2               | "on the beat"
@@ -51,27 +51,27 @@ pub table Pace | half_beats: Int | label: Str {
   quarter      | 8               | "quarter time"
 }
 
-// Whether whole swings at this pace fill the beats exactly, and each has the time that it needs.
-pub fn can_swing(gesture: Gesture, pace: Pace, beats: Int, period: Int) -> Bool {
+// Whether whole cycles at this pace fill the beats exactly, and each has the time that it needs.
+pub fn can_keep_pace(gesture: Gesture, pace: Pace, beats: Int, period: Int) -> Bool {
   (2 * beats) % pace.half_beats == 0 and pace.half_beats * period >= 2 * gesture.quickest_ms
 }
 
 // How far a pace is from the part's own speed. It's 100 at that speed, and 200 at twice or half it.
 fn strain(part: Part, pace: Pace, period: Period) -> Int {
-  swing = pace.half_beats * period / 2
-  100 * max(swing, part.comfortable_ms) / min(swing, part.comfortable_ms)
+  cycle = pace.half_beats * period / 2
+  100 * max(cycle, part.comfortable_ms) / min(cycle, part.comfortable_ms)
 }
 
 // The most comfortable pace at which a gesture can fill these beats, if there's any.
 pub fn easiest_pace(gesture: Gesture, beats: Int, period: Period) -> Pace? {
-  claim if result is some(pace) { can_swing(gesture, pace, beats, period) }
+  claim if result is some(pace) { can_keep_pace(gesture, pace, beats, period) }
   claim every other: Pace {
-    if can_swing(gesture, other, beats, period) {
+    if can_keep_pace(gesture, other, beats, period) {
       result is some(pace)
         and strain(gesture.part, pace, period) <= strain(gesture.part, other, period)
     }
   }
 
-  possible = Pace.all.filter(pace => can_swing(gesture, pace, beats, period))
+  possible = Pace.all.filter(pace => can_keep_pace(gesture, pace, beats, period))
   possible.min_by(pace => strain(gesture.part, pace, period))
 }

@@ -10,17 +10,17 @@ test "a slow song gets a bow on every beat, and two flicks of the crest" {
 }
 
 test "the head drops to half time for comfort, before it has to" {
-  expect can_swing(:nod, :single, 4, 400)
+  expect can_keep_pace(:nod, :single, 4, 400)
   expect easiest_pace(:nod, 4, 400) == :half
 }
 
-test "a swing has to fit in the beats that it's given" {
+test "a cycle has to fit in the beats that it's given" {
   expect easiest_pace(:nod, 1, 400) == :single
   expect easiest_pace(:bow, 1, 520) == :single
   expect easiest_pace(:bow, 1, 519) is none
 }
 
-test "a swing may take all of a three-beat step, but not two beats of it, or three of four" {
+test "a cycle may take all of a three-beat step, but not two beats of it, or three of four" {
   expect easiest_pace(:twirl, 3, 300) == :third
   expect easiest_pace(:bow, 3, 350) == :third
   expect easiest_pace(:spread, 4, 400) == :quarter
@@ -49,6 +49,6 @@ test "of the paces that it can manage, a part takes the nearest to its own speed
   }
 }
 
-fn distance(swing_ms: Int, part: Part) -> F64 {
-  (F64(swing_ms) / F64(part.comfortable_ms)).ln().abs()
+fn distance(cycle_ms: Int, part: Part) -> F64 {
+  (F64(cycle_ms) / F64(part.comfortable_ms)).ln().abs()
 }

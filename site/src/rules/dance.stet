@@ -17,7 +17,7 @@ pub type Dance {
   claim @move.fits(@period)
   claim 0 <= @step_index < @move.steps.size
   claim 0 <= @beat_in_step < @move.steps[@step_index].beats
-  // However the tempo has changed since, no part is swinging faster than it can.
+  // However the tempo has changed since, no part is moving faster than it can.
   claim leaves_time(@move.steps[@step_index], @period, @beat_end - @beat_start)
 
 spec fn leaves_time(step: Step, period: Period, beat_ms: Int) -> Bool {
@@ -66,7 +66,7 @@ pub fn Dance.pace_of(self, part: Part) -> Pace {
   spec step = @move.steps[@step_index]
   claim if easiest_pace(step.gesture_of(part), step.beats, @period) returns pace { result == pace }
 
-  // No swing is rushed in this beat, and none is left half done when the step ends.
+  // No cycle is rushed in this beat, and none is left half done when the step ends.
   claim result.half_beats * (@beat_end - @beat_start) >= 2 * step.gesture_of(part).quickest_ms
   claim (2 * step.beats) % result.half_beats == 0
 
@@ -153,7 +153,7 @@ pub fn Dance.beats_into_step(self, now: Int) -> F64 {
   F64(@beat_in_step) + (F64(now - @beat_start) / F64(@beat_end - @beat_start)).clamp(0.0, 1.0)
 }
 
-// How many swings a part has made in this step, with the fraction.
-pub fn Dance.swings_of(self, part: Part, now: Int) -> F64 {
+// How many cycles a part has made in this step, with the fraction.
+pub fn Dance.cycles_of(self, part: Part, now: Int) -> F64 {
   2.0 * @beats_into_step(now) / F64(@pace_of(part).half_beats)
 }

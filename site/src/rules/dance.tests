@@ -41,12 +41,12 @@ test "the bird falls behind sooner than rush its body" {
   expect beat_ends(twirl_and_hop, Pulse { period: 300, anchor: 500 }) == [500, 950, 1400]
 }
 
-test "each part swings at its own pace" {
+test "each part moves at its own pace" {
   dance = Dance(stomps, Pulse { period: 400, anchor: 0 }, 0)
-  expect Part.all.map(part => dance.swings_of(part, 200)) == [0.25, 0.5, 0.5, 0.125]
+  expect Part.all.map(part => dance.cycles_of(part, 200)) == [0.25, 0.5, 0.5, 0.125]
 }
 
-test "through any changes of tempo, a part makes whole swings, evenly and never too fast" (
+test "through any changes of tempo, a part makes whole cycles, evenly and never too fast" (
   move: Move,
   part: Part,
   first: Period,
@@ -56,21 +56,21 @@ test "through any changes of tempo, a part makes whole swings, evenly and never 
   while not move.fits(period) { period += 1 }
   var dance = Dance(move, Pulse { period, anchor: 0 }, 0)
   for step in move.steps {
-    // Swings are counted in twelfths, since a float can't add up thirds exactly.
+    // Cycles are counted in twelfths, since a float can't add up thirds exactly.
     var twelfths = 0
     for _ in 0..step.beats {
       (start, length) = (dance.beat_start, dance.beat_end - dance.beat_start)
-      swings = F64(twelfths) / 12.0
-      expect dance.swings_of(part, start) == swings
-      made = (12.0 * (dance.swings_of(part, start + length) - swings)).round().to_int_clamped()
+      cycles = F64(twelfths) / 12.0
+      expect dance.cycles_of(part, start) == cycles
+      made = (12.0 * (dance.cycles_of(part, start + length) - cycles)).round().to_int_clamped()
       expect 0 < made * step.gesture_of(part).quickest_ms <= 12 * length
-      early = dance.swings_of(part, start + 100) - swings
+      early = dance.cycles_of(part, start + 100) - cycles
       expect (early - F64(made) / 12.0 * 100.0 / F64(length)).abs() < 0.0001
 
       // The drawing looks a little ahead, and mustn't run on into a beat that isn't planned yet.
       twelfths += made
       for ahead in [0, 35] {
-        expect dance.swings_of(part, start + length + ahead) == F64(twelfths) / 12.0
+        expect dance.cycles_of(part, start + length + ahead) == F64(twelfths) / 12.0
       }
 
       period = later.get(dance.beats_done()) else period

@@ -8,7 +8,7 @@ import ./swing { Swing }
 pub const sounds_needed = 4
 
 // After this much silence it lets go of the pulse.
-pub const patience_ms = 2600
+pub const longest_silence_ms = 2600
 
 // It remembers sounds for this long.
 const span_ms = 5000
@@ -137,7 +137,7 @@ fn Ear.take_in(edit self, played: [Sound], now: Int) {
 }
 
 fn Ear.wait_until(edit self, time: Int) {
-  if @sounds.last() is some(latest) and time - latest.at > patience_ms {
+  if @sounds.last() is some(latest) and time - latest.at > longest_silence_ms {
     @sounds.clear()
     @belief = none
   }

@@ -222,7 +222,7 @@ test "the count follows a hand that's unsteady, and speeds up" {
 test "the count and its Booms go with the pulse, whether that's lost or traded" {
   var ear = counting_four()
   if each(true, false) {
-    ear.listen([], ear.now + patience_ms + 1)
+    ear.listen([], ear.now + longest_silence_ms + 1)
   } else {
     // With five strokes in the time of four, every one still has its Boom.
     var beat = 0

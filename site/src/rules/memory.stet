@@ -10,12 +10,14 @@ pub const learned_in_a_nap = 2
 // A break of this long is a full rest, and whatever follows it is a new visit.
 pub const full_rest = 30m
 
-const highest_count = 999_999
+const highest_tally = 999_999
 
-pub type Count = Int where 1 <= it <= highest_count
+// How many times something has happened, such as applause or a visit.
+pub type Tally = Int where 1 <= it <= highest_tally
 
-// An older save has no names, and gets them as it's read.
-pub data Trick { name: Text = "", cheers: Count = 1, is_learned: Bool = false }
+// A trick is a kept move, whether it's being practiced or has been learned. An older save has no
+// names, and gets them as it's read.
+pub data Trick { name: Text = "", cheers: Tally = 1, is_learned: Bool = false }
 pub Trick is Json
 
 // A move as it was when it was forgotten. Other files can get one only from `forget`, and can't
@@ -24,7 +26,7 @@ pub unique type Forgotten { pub readonly move: Move, pub readonly trick: Trick }
 
 pub type Memory {
   pub readonly tricks: Map<Move, Trick> = Map(),
-  pub readonly visit: Count = 1,
+  pub readonly visit: Tally = 1,
   last_danced: Moment? = none,
 }
   // No two kept moves have the same name.
@@ -131,7 +133,7 @@ spec fn teaches_only(moves: [Move], before: Memory, after: Memory) -> Bool {
 
 pub fn Memory.applaud(edit self, move: Move) {
   claim @tricks.has(move)
-  claim @cheers_for(move) == min(old @cheers_for(move) + 1, highest_count)
+  claim @cheers_for(move) == min(old @cheers_for(move) + 1, highest_tally)
   claim every other: Move {
     other == move or @tricks.get(other) == (old @tricks).get(other)
   }
@@ -185,7 +187,7 @@ pub fn Memory.come_back(edit self, now: Moment) -> List<Move> {
 
   // One rest starts one visit.
   claim if old @is_rested(now) {
-    @visit == min(old @visit + 1, highest_count) and @last_danced is none
+    @visit == min(old @visit + 1, highest_tally) and @last_danced is none
   }
 
   if not @is_rested(now) { return [] }
@@ -223,7 +225,7 @@ pub fn Memory.undo_forget(edit self, forgotten: Forgotten) {
 
   // It has all the applause and learning that it had, then and since, and no more.
   claim @cheers_for(forgotten.move)
-    == min(forgotten.trick.cheers + old @cheers_for(forgotten.move), highest_count)
+    == min(forgotten.trick.cheers + old @cheers_for(forgotten.move), highest_tally)
   claim @has_learned(forgotten.move)
     == (forgotten.trick.is_learned or old @has_learned(forgotten.move))
 
@@ -236,7 +238,7 @@ pub fn Memory.undo_forget(edit self, forgotten: Forgotten) {
   is_name_free = not @tricks.has(move) and not @tricks.any((_, other) => other.name == then.name)
   trick = Trick {
     name: if is_name_free { then.name } else { @name_of(move) },
-    cheers: min(then.cheers + @cheers_for(move), highest_count),
+    cheers: min(then.cheers + @cheers_for(move), highest_tally),
     is_learned: then.is_learned or @has_learned(move),
   }
 
@@ -253,4 +255,4 @@ fn Memory.learn(edit self, moves: [Move]) {
   }
 }
 
-fn one_more(count: Count) -> Count { Count.of(count + 1) else count }
+fn one_more(tally: Tally) -> Tally { Tally.of(tally + 1) else tally }

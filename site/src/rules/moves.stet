@@ -1,7 +1,7 @@
 // A move is a few steps, one after another. Lengths are counted in beats and never in seconds, so
 // that a move can be danced to any tune that leaves the body enough time.
 import json { Json }
-import ./body { Gesture, Pace, Part, can_swing, easiest_pace, idle_gesture }
+import ./body { Gesture, Pace, Part, can_keep_pace, easiest_pace, idle_gesture }
 import ./counter { Bar }
 import ./pulse { Period, shortest_period }
 
@@ -15,7 +15,7 @@ pub data Step { lead: Gesture, partner: Gesture? = none, beats: Beats }
 pub data Move { steps: List<Step> } where 1 <= steps.size <= most_steps
 pub Move is Json
 
-// Just keeping time, which the bird does between its moves.
+// The groove is the nodding with which the bird keeps time between its moves.
 pub fn groove(beats: Beats = 4) -> Move {
   claim every period: Period { result.fits(period) }
   claim result.is_groove() and result.beats() == beats
@@ -50,13 +50,13 @@ pub fn Step.fits(self, period: Period) -> Bool {
   Part.all.all(part => @gesture_of(part).quickest_ms <= @beats * period)
 }
 
-// In a step that fits, every part has a pace at which it can finish all its swings.
+// In a step that fits, every part has a pace at which it can finish all its cycles.
 pub fn Step.pace_of(self, part: Part, period: Period) -> Pace {
   proved require @fits(period)
-  claim can_swing(@gesture_of(part), result, @beats, period)
+  claim can_keep_pace(@gesture_of(part), result, @beats, period)
   claim never panics
 
-  easiest_pace(@gesture_of(part), @beats, period) else panic("one swing can fill the step")
+  easiest_pace(@gesture_of(part), @beats, period) else panic("one cycle can fill the step")
 }
 
 // Whether the body can finish this move at this tempo.

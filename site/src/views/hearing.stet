@@ -70,13 +70,13 @@ fn expected_beats() -> List<Beat> {
 }
 
 view Pendulum(part: Part) {
-  live swings = perch.bird.dance?.swings_of(part, perch.now) else 0.5
+  live cycles = perch.bird.dance?.cycles_of(part, perch.now) else 0.5
 
   <li data-part={part.name}>
     <b>"{part.label} "</b>
     <svg viewBox="-26 -6 52 12" aria-hidden="true">
       <path d="M-20 0 H20"/>
-      <circle cx={(20.0 * (pi * @swings).cos()).to_fixed(1)} r="5"/>
+      <circle cx={(20.0 * (pi * @cycles).cos()).to_fixed(1)} r="5"/>
     </svg>
     <span>{perch.bird.dance?.pace_of(part).label else "still"}</span>
   </li>

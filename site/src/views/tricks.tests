@@ -236,7 +236,7 @@ test "over the Waltz, a four-beat move that's being practiced is followed by fiv
   expect wait_out(tab, "Outback Stomp") == 2s and wait_out(tab, "") == 2500ms
 }
 
-test "over the Galop, a three-beat twirl is one swing, and then a beat of keeping time" {
+test "over the Galop, a three-beat twirl is one cycle, and then a beat of keeping time" {
   tab = arrive_knowing([waltz_twirl])
   tab.click("Galah Galop")
   wait(5s)
