@@ -1,8 +1,9 @@
 // The sounds on their way from the speaker to the bird.
 import ../rules/beat_finder { Sound }
-import ../rules/bird { Bird, News }
+import ../rules/bird { Bird }
 import ../rules/choice { Occasion }
 import ../rules/memory { Memory }
+import ../rules/news { News }
 import ./synth { Note }
 
 // The queue is private, so that no other file can shift a sound in time, or show it to the bird.

@@ -7,32 +7,15 @@ import ./dance { Dance }
 import ./ear { Belief, Ear }
 import ./memory { Memory }
 import ./moves { Move, groove }
+import ./nap { Nap }
+import ./news { News }
 import ./pulse { Period, Pulse, longest_period }
-
-// People take this long to react, so applause at the very start of a move is for the one before.
-const reaction_ms = 600
-
-// Applause still counts for this long after a move is over.
-const afterglow_ms = 5000
+import ./spotlight { Spotlight, aim, is_aimed }
 
 // After a move that it hasn't learned, the bird keeps time and waits to hear what you thought. With
 // a count, it waits for at least the shorter time, and then for a one.
 const pause_beats = 4
 const counted_pause_beats = 3
-
-// The bird will only nap once it has danced this many beats.
-const beats_before_nap = 16
-
-const nap_ms = 6000
-
-// It sleeps through any sound for this long, as it settles down.
-const settling_ms = 1000
-
-// Something that has just happened, for the page to act on.
-pub type News = rested | woken | refused(Refusal)
-
-// The performance that applause would be taken for.
-pub data Spotlight { move: Move, started: Int, fades: Int, is_applauded: Bool }
 
 pub type Bird {
   pub readonly ear: Ear = Ear(),
@@ -42,12 +25,11 @@ pub type Bird {
   pub readonly request: Move? = none,
   // How long it has kept time since its latest move, if that's one that it hasn't learned.
   beats_paused: Size? = none,
-  beats_since_rest: Int = 0,
-  nap_started: Int? = none,
+  nap: Nap = Nap(),
   rng: Rng,
 }
   // It neither dances nor takes applause in its sleep.
-  claim @nap_started is none or (@dance is none and @spotlight is none)
+  claim @nap.started is none or (@dance is none and @spotlight is none)
   // A request or applause can't interrupt a dance, and only `advance` tells the ear anything.
   claim every pub method except [advance, lie_down] { @dance == old @dance }
   claim every method except [advance, lie_down] { @ear == old @ear }
@@ -133,24 +115,16 @@ pub fn Bird.advance(
   }
 
   claim is_aimed(@spotlight, old @spotlight, @dance, @ear.now)
-
-  // Only a whole nap rests the bird, and a new sound that's played in its sleep ends that nap.
-  claim if old @nap_started is some(started) {
-    result == outcome_of_nap(started, queued.filter(sound => sound.at <= now), @ear.now)
-      and @nap_started == if result is none { some(started) } else { none }
-  } else {
-    result != :rested and result != :woken and not @is_napping()
-  }
-
-  claim if result == :rested { @boredom.recent.is_empty() and not @is_sleepy() }
+  claim @nap.has_gone_on(old @nap, queued.filter(sound => sound.at <= now), @ear.now, result)
+  claim if result == :rested { @boredom.recent.is_empty() }
 
   @ear.listen(queued, now)
-  if @nap_started is some(started) {
-    return @keep_napping(started, queued.filter(sound => sound.at <= now))
+  if @is_napping() {
+    return @keep_napping(queued.filter(sound => sound.at <= now))
   }
 
   refused = @keep_dancing(memory, occasion)
-  @aim_spotlight()
+  aim(edit @spotlight, @dance, @ear.now)
   refused.map(reason => News.refused(reason))
 }
 
@@ -223,33 +197,6 @@ spec fn answers(request: Move, dance: Dance, news: News?, boredom: Boredom) -> B
   dance.move == request and news is none
 }
 
-// The spotlight is on a move once people have had time to react, and otherwise stays where it was
-// until it fades. A performance that has been applauded stays so, and can't earn applause again.
-spec fn is_aimed(spotlight: Spotlight?, before: Spotlight?, dance: Dance?, now: Int) -> Bool {
-  if dance is some(current)
-      and not current.move.is_groove()
-      and now >= current.started + reaction_ms {
-    lit = spotlight else return false
-    was_applauded = before?.started == current.started and before?.is_applauded == true
-    return lit.move == current.move
-      and lit.started == current.started
-      and lit.fades == now + afterglow_ms
-      and lit.is_applauded == was_applauded
-  }
-
-  if before is some(lit) and now <= lit.fades { spotlight == before } else { spotlight is none }
-}
-
-spec fn outcome_of_nap(started: Int, played: [Sound], now: Int) -> News? {
-  if any sound in played {
-    not sound.is_leftover and started + settling_ms < sound.at < started + nap_ms
-  } {
-    return :woken
-  }
-
-  if now >= started + nap_ms { :rested } else { none }
-}
-
 // Asks for a move to be danced next. Returns the reason, if the bird already knows that it won't.
 pub fn Bird.ask_for(edit self, move: Move) -> Refusal? {
   claim (result == :too_fast) == (@ear.pulse() is some(pulse) and not move.fits(pulse.period))
@@ -266,15 +213,15 @@ pub fn Bird.ask_for(edit self, move: Move) -> Refusal? {
   none
 }
 
-pub fn Bird.is_napping(self) -> Bool { @nap_started is not none }
+pub fn Bird.is_napping(self) -> Bool { @nap.started is not none }
 
-pub fn Bird.is_sleepy(self) -> Bool { @beats_since_rest >= beats_before_nap }
+pub fn Bird.is_sleepy(self) -> Bool { @nap.is_due() }
 
 // Returns false if the bird isn't sleepy.
 pub fn Bird.lie_down(edit self) -> Bool {
   claim result == old @is_sleepy()
   claim if result { @is_napping() } else { identical(self, old self) }
-  claim if result and not old @is_napping() { @nap_started == @ear.now }
+  claim if result and not old @is_napping() { @nap.started == @ear.now }
 
   // It drops the count, and its ear is otherwise as it was.
   claim @ear.now == old @ear.now and @ear.sounds == old @ear.sounds
@@ -284,7 +231,7 @@ pub fn Bird.lie_down(edit self) -> Bool {
   }
 
   if not @is_sleepy() { return false }
-  @nap_started = @nap_started else @ear.now
+  @nap.begin(@ear.now)
   @dance = none
   @spotlight = none
   @ear.drop_count()
@@ -292,19 +239,15 @@ pub fn Bird.lie_down(edit self) -> Bool {
 }
 
 // After a stall, the ear may already have forgotten some of the sounds that were just `played`.
-fn Bird.keep_napping(edit self, started: Int, played: [Sound]) -> News? {
-  is_disturbed =
-    played.any(sound => not sound.is_leftover and settling_ms < sound.at - started < nap_ms)
-  if not is_disturbed and @ear.now < started + nap_ms { return none }
-  @nap_started = none
-  if is_disturbed { return :woken }
-  @refresh()
-  :rested
+fn Bird.keep_napping(edit self, played: [Sound]) -> News? {
+  news = @nap.sleep_on(played, @ear.now)
+  if news == :rested { @refresh() }
+  news
 }
 
 // Any rest takes away both tiredness and boredom.
 pub fn Bird.refresh(edit self) {
-  @beats_since_rest = 0
+  @nap.clear_tiredness()
   @boredom = Boredom()
 }
 
@@ -318,21 +261,6 @@ pub fn Bird.take_applause(edit self) -> Move? {
   spotlight = try @spotlight
   @spotlight = Spotlight { ..spotlight, is_applauded: true }
   if spotlight.is_applauded { none } else { spotlight.move }
-}
-
-fn Bird.aim_spotlight(edit self) {
-  now = @ear.now
-  if @dance is some(dance) and not dance.move.is_groove() and now - dance.started >= reaction_ms {
-    is_applauded = @spotlight is some(lit) and lit.started == dance.started and lit.is_applauded
-    @spotlight = Spotlight {
-      move: dance.move,
-      started: dance.started,
-      fades: now + afterglow_ms,
-      is_applauded,
-    }
-  } else if @spotlight is some(lit) and now > lit.fades {
-    @spotlight = none
-  }
 }
 
 // Returns the reason, if it has just dropped a request.
@@ -377,7 +305,7 @@ fn Bird.finish_beat(
 ) -> Refusal? {
   proved require not @is_napping()
 
-  @beats_since_rest += 1
+  @nap.note_beat()
   @beats_paused = if dance.move.is_groove() {
     @beats_paused.map(beats => beats + 1)
   } else if memory.has_learned(dance.move) {
