@@ -32,6 +32,14 @@ pub fn Boredom.note(edit self, move: Move) {
   if @recent.size > recent_moves { _ = @recent.remove(0) }
 }
 
+// Each move that the bird begins is noted once, and isn't one that it was bored of. Only a rest
+// makes any other difference.
+pub spec fn Boredom.has_kept_up(self, begun: Move?, before: Boredom, is_rested: Bool) -> Bool {
+  if is_rested { return begun is none and @recent.is_empty() }
+  move = begun else return self == before
+  not before.is_bored_of(move) and @has_noted(move, before)
+}
+
 pub fn Boredom.repeats(self, move: Move) -> Size { @recent.count(other => other == move) }
 
 pub fn Boredom.is_bored_of(self, move: Move) -> Bool {
@@ -45,9 +53,9 @@ pub type Occasion = jam | show
 
 pub type Refusal = too_fast | bored
 
-// Why the bird won't dance this move now, if it won't.
-pub fn refusal(move: Move, boredom: Boredom, period: Period) -> Refusal? {
-  if not move.fits(period) { return :too_fast }
+// Why the bird won't dance this move now, if it won't. It needs no pulse to know that it's bored.
+pub fn refusal(move: Move, boredom: Boredom, period: Period?) -> Refusal? {
+  if period is some(known) and not move.fits(known) { return :too_fast }
   if boredom.is_bored_of(move) { :bored } else { none }
 }
 
