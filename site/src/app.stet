@@ -4,7 +4,10 @@ import widgets/toasts
 import widgets/tooltips
 import ./keys
 import ./music/air { Air }
-import ./music/speaker { AudioDevice, BrowserAudio, Speaker, WebAudio }
+import ./music/audio_device { AudioDevice }
+import ./music/browser_audio { BrowserAudio }
+import ./music/device_speaker { DeviceSpeaker }
+import ./music/speaker { Speaker }
 import ./perch
 import ./rules/bird { Bird }
 import ./rules/memory { Memory }
@@ -18,7 +21,7 @@ import ./views/stage { Stage }
 import ./views/tricks { Tricks }
 
 with AudioDevice = BrowserAudio {}
-with Speaker = WebAudio {}
+with Speaker = DeviceSpeaker {}
 
 claim before saved.forget(_) { dialog.confirm returned true }
 claim before Memory.forget { dialog.confirm returned true }
@@ -34,7 +37,7 @@ claim before Memory.applaud(_, move) {
 }
 
 // The bird gets only the notes that the speaker got, and its clock never runs ahead of the page's.
-claim before Air.carry(_, note) { WebAudio.play(note: note) called }
+claim before Air.carry(_, note) { DeviceSpeaker.play(note: note) called }
 
 // No nap begins without the sounds that are already on their way being marked as leftovers.
 claim never uses Bird.lie_down except [Air.lay_down]

@@ -29,7 +29,11 @@ task play {
     now = perch.milliseconds(await Window.next_frame())
 
     // The bird hears each note at its time, so the band has to wait for the speaker.
-    earliest = Speaker.earliest(now) else continue
+    earliest = Speaker.earliest(now) else {
+      Speaker.wake()
+      continue
+    }
+
     for note in band.upcoming_notes(earliest, @tempo) { perch.play(note) }
   }
 }

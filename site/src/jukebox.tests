@@ -141,6 +141,8 @@ Headphones is Speaker {
   fn earliest(self, now: Int) -> Int? {
     if @is_suspended(now) { none } else { now + @lag }
   }
+
+  fn wake(self) {}
 }
 
 test "the bird doesn't dance to a tune while the browser's audio is suspended"

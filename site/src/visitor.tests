@@ -15,6 +15,8 @@ pub Silence is Speaker {
   fn retry(self, _voice: Voice) {}
 
   fn earliest(self, now: Int) -> Int? { now }
+
+  fn wake(self) {}
 }
 
 pub fn arrive() -> BrowserTab {

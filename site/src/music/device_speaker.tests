@@ -1,4 +1,5 @@
-// These try the real WebAudio, and stand in only for the browser's audio.
+// These try the real DeviceSpeaker, and stand in only for the browser's audio.
+import browser
 import random
 import tasks
 import test_tabs { BrowserTab, css, wait }
@@ -30,7 +31,9 @@ test "the earliest that a note can be heard is after the lag, and never unless t
     (:interrupted, 0.5, 10_000, none),
     (:closed, 0.5, 10_000, none),
   )
-  with AudioDevice = Reported { state, latency } { expect WebAudio {}.earliest(now) == earliest }
+  with AudioDevice = Reported { state, latency } {
+    expect DeviceSpeaker {}.earliest(now) == earliest
+  }
 }
 
 test "a tune waits for the lag that the browser reports, and hands over no note while it's suspended"
@@ -145,7 +148,11 @@ test "on any device, a tune sounds steady, and each note is heard at the time th
   var rng = random.new(seed), band = Band(:boogie, 0), tune_clock = AudioClock()
   while page_time() < 20.0 {
     _ = tasks.sleep(1ms * rng.between(8, 100))
-    earliest = WebAudio {}.earliest(Clock.monotonic_micros() / 1000) else continue
+    earliest = DeviceSpeaker {}.earliest(Clock.monotonic_micros() / 1000) else {
+      DeviceSpeaker {}.wake()
+      continue
+    }
+
     (_, reading) = AudioDevice.read() else panic("this device always answers")
     for note in band.upcoming_notes(earliest, tempo) {
       AudioDevice.start(note, tune_clock.start_of(note.at, reading))
