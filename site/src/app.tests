@@ -1,12 +1,12 @@
 import test_tabs { becomes_true, css, open_tab, role, wait }
 import ./rules/samples { fanned_bows, twirl_and_hop }
-import ./visitor { Silence, arrive, arrive_knowing, guess }
+import ./visitor { FakeSpeaker, arrive, arrive_knowing, guess }
 
 test "the page shows the bird" with test_tabs {
   expect open_tab("/").is_visible(role(:img, "A cockatoo on a branch"))
 }
 
-test "the keys don't drum while the guide is open" with test_tabs, Speaker = Silence {} {
+test "the keys don't drum while the guide is open" with test_tabs, Speaker = FakeSpeaker {} {
   tab = arrive()
   tab.click("How it works")
   tab.press("f")

@@ -1,9 +1,9 @@
 import test_tabs { BrowserTab, css, wait }
 import ./music/speaker { Speaker }
 import ./rules/samples { stomps }
-import ./visitor { Silence, arrive, arrive_knowing, drum, guess }
+import ./visitor { FakeSpeaker, arrive, arrive_knowing, drum, guess }
 
-with test_tabs, Speaker = Silence {}
+with test_tabs, Speaker = FakeSpeaker {}
 
 test "the bird listens, finds the tempo, and lets it go in a silence" {
   tab = arrive()

@@ -1,10 +1,9 @@
 import test_tabs { css, wait }
 import ./music/speaker { Speaker }
-import ./music/synth { Note, Voice }
 import ./rules/samples { fanned_bows, stomps, twirl_and_hop }
-import ./visitor { Silence, arrive, arrive_knowing, arrive_practicing, billed, guess }
+import ./visitor { FakeSpeaker, arrive, arrive_knowing, arrive_practicing, billed, guess }
 
-with test_tabs, Speaker = Silence {}
+with test_tabs, Speaker = FakeSpeaker {}
 
 test "the bird follows the tempo slider by ear, and so lags behind it" {
   tab = arrive()
@@ -128,25 +127,8 @@ test "over a tune, the bird spends most of its time on its repertoire" {
   expect glimpses > 80
 }
 
-// These take `lag` to sound a note, and a phone call suspends them from one time until another.
-data Headphones { lag: Int = 0, call_starts: Int = 0, call_ends: Int = 0 }
-
-fn Headphones.is_suspended(self, now: Int) -> Bool { @call_starts <= now < @call_ends }
-
-Headphones is Speaker {
-  fn play(self, _note: Note) {}
-
-  fn retry(self, _voice: Voice) {}
-
-  fn earliest(self, now: Int) -> Int? {
-    if @is_suspended(now) { none } else { now + @lag }
-  }
-
-  fn wake(self) {}
-}
-
 test "the bird doesn't dance to a tune while the browser's audio is suspended"
-    with Speaker = Headphones { call_starts: 4000, call_ends: 12_000 } {
+    with Speaker = FakeSpeaker { call_starts: 4000, call_ends: 12_000 } {
   tab = arrive()
   tab.click("Billabong Boogie")
   wait(4s)
@@ -165,7 +147,7 @@ test "the bird is never given a note for a time at which the speaker can't sound
   call_lasts: Tenths,
   hidden_for: Tenths,
 )
-    with Speaker = Headphones {
+    with Speaker = FakeSpeaker {
       lag: 100 * lag,
       call_starts: 100 * call_at,
       call_ends: 100 * (call_at + call_lasts),
@@ -193,7 +175,7 @@ test "the bird is never given a note for a time at which the speaker can't sound
 }
 
 test "with a speaker that lags, a drum spoils a nap, but the tune that it stopped doesn't"
-    with Speaker = Headphones { lag: 1000 } {
+    with Speaker = FakeSpeaker { lag: 1000 } {
   is_drummed = each(false, true)
   tab = arrive_practicing([stomps])
   tab.click("Galah Galop")
@@ -212,7 +194,7 @@ type Ending = by_the_nap | just_before_it | by_another_tune
 type Noise = nothing | drum | tune | tune_and_second_nap
 
 test "whatever the lag, a nap is spoiled just by what's begun in it"
-    with Speaker = Headphones { lag: each(0, 1000, 3000, 7000) } {
+    with Speaker = FakeSpeaker { lag: each(0, 1000, 3000, 7000) } {
   set_time_limit(2m)
   (ending, noise) = (each(Ending.all), each(Noise.all))
   lag = 1ms * (Speaker.earliest(0) else panic("there's no call"))

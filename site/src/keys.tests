@@ -1,8 +1,8 @@
 import test_tabs { wait }
 import ./music/speaker { Speaker }
-import ./visitor { Silence, arrive }
+import ./visitor { FakeSpeaker, arrive }
 
-with test_tabs, Speaker = Silence {}
+with test_tabs, Speaker = FakeSpeaker {}
 
 test "every letter of any alphabet is one tap, with or without Shift" {
   alphabet = each(

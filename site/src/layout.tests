@@ -6,10 +6,10 @@ import ./rules/body { Gesture }
 import ./rules/moves { Move, Step }
 import ./rules/samples { fanned_bows, knowing, stomps, twirl_and_hop }
 import ./visitor {
-  Silence, arrive, arrive_knowing, arrive_with, ask_and_wait, notices, shown_count,
+  FakeSpeaker, arrive, arrive_knowing, arrive_with, ask_and_wait, notices, shown_count,
 }
 
-with test_tabs, Speaker = Silence {}
+with test_tabs, Speaker = FakeSpeaker {}
 
 const long_name = "Billabong Sideways Headbang No. 2"
 

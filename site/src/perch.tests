@@ -1,8 +1,8 @@
 import test_tabs { css, wait }
 import ./rules/samples { fanned_bows, stomps, twirl_and_hop }
-import ./visitor { Silence, applaud_a_move, arrive, arrive_knowing, billed, drum, forget }
+import ./visitor { FakeSpeaker, applaud_a_move, arrive, arrive_knowing, billed, drum, forget }
 
-with test_tabs, Speaker = Silence {}
+with test_tabs, Speaker = FakeSpeaker {}
 
 test "the bird's head goes down on the beat, and up between beats" {
   tab = arrive()

@@ -2,10 +2,10 @@ import test_tabs { BrowserTab, css, wait }
 import ./music/speaker { Speaker }
 import ./rules/samples { fanned_bows, stomps, twirl_and_hop }
 import ./visitor {
-  Silence, applaud_a_move, arrive, arrive_knowing, arrive_practicing, drum, guess, notices,
+  FakeSpeaker, applaud_a_move, arrive, arrive_knowing, arrive_practicing, drum, guess, notices,
 }
 
-with test_tabs, Speaker = Silence {}
+with test_tabs, Speaker = FakeSpeaker {}
 
 fn tire_out(tab: BrowserTab) { drum(tab, 16) }
 

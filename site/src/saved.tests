@@ -2,9 +2,11 @@ import json
 import test_tabs { css, wait }
 import ./music/speaker { Speaker }
 import ./rules/samples { fanned_bows, knowing, stomps, twirl_and_hop }
-import ./visitor { Silence, applaud_a_move, arrive, arrive_knowing, arrive_with, drum, warnings }
+import ./visitor {
+  FakeSpeaker, applaud_a_move, arrive, arrive_knowing, arrive_with, drum, warnings,
+}
 
-with test_tabs, Speaker = Silence {}
+with test_tabs, Speaker = FakeSpeaker {}
 
 test "no save loses a move that another tab has kept, even if this one hasn't heard of it" {
   deed = each("dance", "applaud", "nap", "forget")

@@ -7,14 +7,18 @@ import ./music/synth { Note, Voice }
 import ./rules/moves { Move }
 import ./rules/samples { knowing, practicing }
 
-pub data Silence {}
+// This makes no sound, and a test reads what it was given from `Speaker.play.calls`. It takes `lag`
+// to sound a note, and a phone call suspends it from one time until another.
+pub data FakeSpeaker { lag: Int = 0, call_starts: Int = 0, call_ends: Int = 0 }
 
-pub Silence is Speaker {
+pub FakeSpeaker is Speaker {
   fn play(self, _note: Note) {}
 
   fn retry(self, _voice: Voice) {}
 
-  fn earliest(self, now: Int) -> Int? { now }
+  fn earliest(self, now: Int) -> Int? {
+    if @call_starts <= now < @call_ends { none } else { now + @lag }
+  }
 
   fn wake(self) {}
 }

@@ -6,55 +6,12 @@ import test_tabs { BrowserTab, css, wait }
 import ../visitor { arrive }
 import ./band { Band, Tempo }
 
-with AudioDevice = Device { is_allowed: false, latency: 0.0 }
-
-// The page's clock is at 10,000 ms.
-data Reported { state: AudioContextState, latency: F64 }
-
-Reported is AudioDevice {
-  fn read(self) -> (AudioContextState, Reading)? {
-    (@state, Reading { page: 10.0, audio: 2.0, latency: @latency })
-  }
-
-  fn wake(self) {}
-
-  fn start(self, _note: Note, _time: F64) {}
-}
-
-test "the earliest that a note can be heard is after the lag, and never unless the audio runs" {
-  (state, latency, now, earliest) = each(
-    (AudioContextState.running, 0.5, 10_000, some(10_500)),
-    (:running, 0.0, 10_000, 10_000),
-    (:running, 0.5, 9984, 10_500),
-    (:running, 0.0004, 10_000, 10_001),
-    (:suspended, 0.5, 10_000, none),
-    (:interrupted, 0.5, 10_000, none),
-    (:closed, 0.5, 10_000, none),
-  )
-  with AudioDevice = Reported { state, latency } {
-    expect DeviceSpeaker {}.earliest(now) == earliest
-  }
-}
-
-test "a tune waits for the lag that the browser reports, and hands over no note while it's suspended"
-    with test_tabs, AudioDevice = Reported { state: each(:running, :suspended), latency: 0.5 } {
-  set_time_limit(2m)
-  is_running = AudioDevice.read()?.0 == :running
-  tab = arrive()
-  wait(10s)
-  tab.click("Galah Galop")
-  wait(400ms)
-  expect tab.count(css(".heard")) == 0
-  wait(200ms)
-  expect (tab.count(css(".heard")) > 0) == is_running
-  wait(2s)
-  expect (tab.count(css(".heard")) > 0) == is_running
-}
+with AudioDevice = FakeDevice { is_allowed: false, latency: 0.0 }
 
 // Audio that behaves as Chromium's does. It fills a whole buffer at a time, so its clock jumps, and
 // a buffer begins to be heard `latency` later. `speed` is its clock's, against the page's. Times
 // are in seconds.
-shared type Device {
+shared type FakeDevice {
   frames: Int = 512,
   latency: F64 = 0.02,
   speed: F64 = 1.0,
@@ -67,14 +24,14 @@ shared type Device {
 
 fn page_time() -> F64 { F64(Clock.monotonic_micros()) / 1e6 }
 
-fn Device.buffer(self) -> F64 { F64(@frames) / 48_000.0 }
+fn FakeDevice.buffer(self) -> F64 { F64(@frames) / 48_000.0 }
 
-fn Device.audio_time(self) -> F64 {
+fn FakeDevice.audio_time(self) -> F64 {
   since = @running_since else return 0.0
   (((page_time() - since) * @speed / @buffer()).floor() + 1.0) * @buffer()
 }
 
-Device is AudioDevice {
+FakeDevice is AudioDevice {
   fn read(self) -> (AudioContextState, Reading)? {
     reading = Reading {
       page: page_time(),
@@ -99,14 +56,14 @@ Device is AudioDevice {
 }
 
 // Each note that has come out or is on its way, and when it's heard, in ms on the page's clock.
-fn Device.sounded(self) -> List<(Note, F64)> {
+fn FakeDevice.sounded(self) -> List<(Note, F64)> {
   since = @running_since else return @sounded_earlier
   @sounded_earlier
     + @started.map(((note, time)) => (note, 1000.0 * (since + time / @speed + @latency)))
 }
 
 // A phone call stops the audio, which stays stopped until the page asks for it and is allowed.
-fn Device.interrupt(edit self) {
+fn FakeDevice.interrupt(edit self) {
   @is_allowed = false
   if @running_since is none { return }
   @sounded_earlier = @sounded()
@@ -114,8 +71,38 @@ fn Device.interrupt(edit self) {
   @running_since = none
 }
 
+test "the earliest that a note can be heard is after the lag, and never unless the audio runs" {
+  (state, latency, now, earliest) = each(
+    (AudioContextState.running, 0.5, 10_000, some(10_500)),
+    (:running, 0.0, 10_000, 10_000),
+    (:running, 0.5, 9984, 10_500),
+    (:running, 0.0004, 10_000, 10_001),
+    (:suspended, 0.5, 10_000, none),
+    (:interrupted, 0.5, 10_000, none),
+    (:closed, 0.5, 10_000, none),
+  )
+  AudioDevice.read.answer_next((state, Reading { page: 10.0, audio: 2.0, latency }))
+  expect DeviceSpeaker {}.earliest(now) == earliest and AudioDevice.wake.calls.is_empty()
+}
+
+test "a tune waits for the lag that the browser reports, and hands over no note while it's suspended"
+    with test_tabs, AudioDevice = FakeDevice { is_allowed: each(true, false), latency: 0.5 } {
+  set_time_limit(2m)
+  is_running = AudioDevice.is_allowed
+  tab = arrive()
+  wait(10s)
+  tab.set_frame_rate(50)
+  tab.click("Galah Galop")
+  wait(400ms)
+  expect tab.count(css(".heard")) == 0
+  wait(200ms)
+  expect (tab.count(css(".heard")) > 0) == is_running
+  wait(2s)
+  expect (tab.count(css(".heard")) > 0) == is_running
+}
+
 test "with a large buffer, the Boogie's half beats are even from its third bar on"
-    with test_tabs, AudioDevice = Device { frames: each(2048, 4096), latency: 0.088 } {
+    with test_tabs, AudioDevice = FakeDevice { frames: each(2048, 4096), latency: 0.088 } {
   set_time_limit(2m)
   tab = arrive()
   tab.click("Billabong Boogie")
@@ -139,7 +126,7 @@ test "on any device, a tune sounds steady, and each note is heard at the time th
   tempo: Tempo,
   seed: u8,
 )
-    with AudioDevice = Device {
+    with AudioDevice = FakeDevice {
       frames: 128 * quanta,
       latency: F64(lag) / 1000.0,
       speed: 1.0 + F64(drift) / 10_000.0,

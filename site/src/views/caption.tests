@@ -1,8 +1,8 @@
 import test_tabs { css }
 import ../music/speaker { Speaker }
-import ../visitor { Silence, applaud_a_move, arrive, drum, forget }
+import ../visitor { FakeSpeaker, applaud_a_move, arrive, drum, forget }
 
-with test_tabs, Speaker = Silence {}
+with test_tabs, Speaker = FakeSpeaker {}
 
 type Deed = drum | applaud | forget
 

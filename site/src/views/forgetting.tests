@@ -6,11 +6,11 @@ import ../rules/samples {
   fanned_bows, fans_then_flaps, fans_then_hops, knowing, stomps, twirl_and_hop,
 }
 import ../visitor {
-  Silence, applaud_a_move, arrive, arrive_knowing, arrive_practicing, ask_and_wait, billed, drum,
-  forget, notices,
+  FakeSpeaker, applaud_a_move, arrive, arrive_knowing, arrive_practicing, ask_and_wait, billed,
+  drum, forget, notices,
 }
 
-with test_tabs, Speaker = Silence {}
+with test_tabs, Speaker = FakeSpeaker {}
 
 const stomp = "Outback Stomp"
 const bow = "Sunday Royal Bow"

@@ -1,9 +1,9 @@
 import test_tabs { BrowserTab, css, wait }
 import ../music/speaker { Speaker }
 import ../rules/samples { fanned_bows, stomps, twirl_and_hop }
-import ../visitor { Silence, arrive, arrive_knowing, drum, drum_rhythm }
+import ../visitor { FakeSpeaker, arrive, arrive_knowing, drum, drum_rhythm }
 
-with test_tabs, Speaker = Silence {}
+with test_tabs, Speaker = FakeSpeaker {}
 
 // Where each mark on the timeline is, in tenths of a second from the present.
 fn tenths(tab: BrowserTab, marks: Str) -> List<Int> {

@@ -1,9 +1,9 @@
 import test_tabs { css, wait }
 import ../music/speaker { Speaker }
 import ../rules/samples { fanned_bows, stomps }
-import ../visitor { Silence, arrive, arrive_knowing, drum }
+import ../visitor { FakeSpeaker, arrive, arrive_knowing, drum }
 
-with test_tabs, Speaker = Silence {}
+with test_tabs, Speaker = FakeSpeaker {}
 
 test "the style is read from the applause" {
   expect arrive().texts(css(".title")) == ["A fledgling with no style yet"]

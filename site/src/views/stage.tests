@@ -1,8 +1,8 @@
 import test_tabs { BrowserTab, css, wait }
 import ../music/speaker { Speaker }
-import ../visitor { Silence, arrive, drum, drum_rhythm, guess, shown_count }
+import ../visitor { FakeSpeaker, arrive, drum, drum_rhythm, guess, shown_count }
 
-with test_tabs, Speaker = Silence {}
+with test_tabs, Speaker = FakeSpeaker {}
 
 test "the stage gives the count beside the tempo by the fifth Boom, and none before the third" {
   (bar, count) = each(("BT", "in 2"), ("BTT", "in 3"), ("BTDT", "in 4"))

@@ -5,11 +5,11 @@ import ../rules/samples {
   fanned_bows, fans_then_flaps, fans_then_hops, stomps, twirl_and_hop, waltz_twirl,
 }
 import ../visitor {
-  Silence, applaud_a_move, arrive, arrive_knowing, arrive_practicing, arrive_with, ask_and_wait,
+  FakeSpeaker, applaud_a_move, arrive, arrive_knowing, arrive_practicing, arrive_with, ask_and_wait,
   billed, drum, forget,
 }
 
-with test_tabs, Speaker = Silence {}
+with test_tabs, Speaker = FakeSpeaker {}
 
 test "an applauded experiment is listed once, and is still there after a reload" {
   tab = arrive()
