@@ -1,32 +1,20 @@
 // Reads a save one move at a time, so that a damaged move doesn't take the others with it.
-import json { RawJson }
+import json
 import ./memory { Memory, Trick }
 import ./moves { Move }
+import ./save_text { Parts, moves_in, read_entry, take_apart }
 
 // `lost` counts the moves that are missing, and may be 0 even if the save was damaged.
 pub data Salvage { memory: Memory, lost: Int, is_damaged: Bool }
 
-// The page saves each of these once for each move.
-const fields = ["steps", "name", "cheers", "is_learned"]
-
-// A save, taken apart into the text of each move, and that of a Memory which has none.
-data Parts { entries: List<Text>, rest: Text }
+data Entries { readable: List<(Move, Trick)> = [], unreadable: List<Text> = [] }
 
 // Gives none if the damage isn't just within moves.
 pub fn salvage(save: Str) -> Salvage? {
-  parsed = parse(save)
-  is_json = parsed is not none
-  Parts { entries, rest } = try (parsed else cut_up(save))
-  var readable = List<(Move, Trick)>(), unreadable = List<Text>()
-  for entry in entries {
-    if read_entry(entry) is some(found) { readable.push(found) } else { unreadable.push(entry) }
-  }
-
-  // An exact copy of an entry loses nothing, but other steps may have been damaged into a repeat.
-  memory = (try json.try_decode<Memory>(rest)).with_tricks(readable)
-  repeats = Set.of(readable).size - memory.tricks.size
-  is_damaged = not is_json or memory.tricks.size < entries.size
-  Salvage { memory, lost: repeats + moves_in(unreadable), is_damaged }
+  parts = try take_apart(save)
+  entries = read_entries(parts.entries)
+  memory = (try json.try_decode<Memory>(parts.rest)).with_tricks(entries.readable)
+  Salvage { lost: moves_lost(entries, memory), is_damaged: shows_damage(parts, memory), memory }
 }
 
 // Gives none if the save is damaged at all.
@@ -35,67 +23,25 @@ pub fn read_whole(save: Str) -> Memory? {
   if is_damaged { none } else { memory }
 }
 
-// Damage can join two moves or split one, so this goes by the field that's left most often. An
-// entry that has none of them is taken for a move that was written over.
-fn moves_in(unreadable: [Text]) -> Int {
-  var most = 0
-  for field in fields {
-    most = max(most, unreadable.sum(entry => times_in(entry, field)))
+fn read_entries(texts: [Text]) -> Entries {
+  var entries = Entries {}
+  for text in texts {
+    match read_entry(text) {
+      some(found) => entries.readable.push(found)
+      none => entries.unreadable.push(text)
+    }
   }
 
-  most + unreadable.count(entry => fields.all(field => times_in(entry, field) == 0))
+  entries
 }
 
-// A field that comes twice running has been doubled, and is no sign of another move.
-fn times_in(entry: Str, field: Str) -> Int {
-  var times = 0, was_field = false
-  for piece in entry.split_text(`":`) {
-    is_field = piece.ends_with("\"{field}")
-    if is_field and not was_field { times += 1 }
-    was_field = is_field
-  }
-
-  times
+// A whole save is JSON, and each of its entries is a move that's kept.
+fn shows_damage(parts: Parts, kept: Memory) -> Bool {
+  not parts.is_json or kept.tricks.size < parts.entries.size
 }
 
-fn parse(save: Str) -> Parts? {
-  doc = json.parse(save) catch json.Error(_) { return none }
-  entries = doc.at("tricks").list(f: entry => entry.json()) catch json.Error(_) { return none }
-  rest = json.merged(save, `{"tricks":[]}`) catch json.Error(_) { return none }
-  Parts { entries, rest }
-}
-
-// A stray character in one move stops the whole save from being JSON. This goes by how the page
-// spells a move's two ends, so a move that's intact comes out whole, whatever is next to it.
-fn cut_up(save: Str) -> Parts? {
-  (opening, closing) = (`{"tricks":[`, `],"visit":`)
-  (moves, some(rest)) = (try save.strip_prefix(opening)).cut_last_text(closing) else return none
-  lines = ",{moves.replace("\n", "\r")},"
-    .replace(`[{"steps":`, "\n" + `[{"steps":`)
-    .replace("true}]", "true}]\n")
-    .replace("false}]", "false}]\n")
-
-  entries = lines.split_text("\n").filter(line => is_left_of_a_move(line))
-  Parts { entries: entries.map(entry => copy entry), rest: opening + closing + rest }
-}
-
-// What's left of a move has a field in it, or else is something with a comma on each side.
-fn is_left_of_a_move(line: Str) -> Bool {
-  if line.contains(`":`) { return true }
-  (_, some(after_first)) = line.cut(',') else return false
-  (between, some(_)) = after_first.cut_last(',') else return false
-  not between.replace(",", "").is_blank()
-}
-
-// A misspelled field would be skipped, and its default would be a guess. So an unknown one is only
-// allowed in a trick that lacks nothing, which a later version of the page may have saved.
-fn read_entry(entry: Str) -> (Move, Trick)? {
-  (steps, record) = try json.try_decode<(RawJson, RawJson)>(entry)
-  move = json.decode_strict<Move>(steps.text()) catch json.Error(_) { return none }
-  lacks_nothing = [`"cheers"`, `"is_learned"`].all(field => record.text().contains(field))
-  trick = json.decode_strict<Trick>(record.text(), ignores_unknown_names: lacks_nothing) catch _ {
-    return none
-  }
-
-  (move, trick)
+fn moves_lost(entries: Entries, kept: Memory) -> Int {
+  // An exact copy of an entry loses nothing, but other steps may have been damaged into a repeat.
+  repeats = Set.of(entries.readable).size - kept.tricks.size
+  repeats + moves_in(entries.unreadable)
 }
