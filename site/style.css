@@ -5,7 +5,7 @@
 :root {
   --radius: 12px;
   --narrow-stage-height: 44svh;
-  --notices-height: clamp(5.5rem, 50dvh - 8.5rem, 15rem);
+  --pile-height: clamp(5.5rem, 50dvh - 8.5rem, 15rem);
   --font-heading: "Iowan Old Style", "Palatino Linotype", Palatino, Georgia, serif;
 
   /* The page is always dark on a screen, so the light colors are only for paper. */
@@ -28,15 +28,4 @@ h1, h2, h3 { font-family: var(--font-heading); letter-spacing: 0 }
 /* Here the stage stays at the top (stage.css), and mustn't hide a control that gets the focus. */
 @media (width < 1000px) and (height >= 640px) {
   html { scroll-padding-top: calc(var(--narrow-stage-height) + 16px) }
-}
-
-/* A notice has the bird's name in it, which may be too long for a line. */
-.toast { overflow-wrap: anywhere }
-
-/* Notices that offer Undo can pile up, so they scroll, and stay clear of the next question. The
-   widget has inline styles to override. */
-:root:has(.undoable) .toasts { max-height: var(--notices-height) !important; overflow-y: auto !important; scrollbar-width: thin }
-
-@media (pointer: coarse) {
-  :root:has(.undoable) .toast button { min-height: 40px }
 }

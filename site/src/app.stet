@@ -14,6 +14,7 @@ import ./rules/memory { Memory }
 import ./saved
 import ./views/hearing { Hearing }
 import ./views/help { Help }
+import ./views/notices { Notices }
 import ./views/pads { Pads }
 import ./views/profile { Profile }
 import ./views/records { Records }
@@ -63,7 +64,7 @@ view Page() {
       <Tricks/>
     </aside>
     <dialog.ConfirmDialog/>
-    <toasts.ToastList/>
+    <Notices/>
     <tooltips.Tooltips/>
   </div>
 }

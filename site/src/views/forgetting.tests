@@ -1,4 +1,3 @@
-// Undoing a Forget, which tricks.stet offers.
 import json
 import test_tabs { BrowserTab, css, wait }
 import ../music/speaker { Speaker }

@@ -31,6 +31,6 @@ p { margin: 0; color: var(--muted-foreground); font-size: 0.76rem; line-height: 
 .stale { color: #ffb070 }
 .requested { color: var(--primary-foreground); background: var(--primary) }
 
-/* The notices that offer Undo lie over the last cards, so there's room to scroll those clear. */
-.undoable #repertoire { padding-bottom: var(--notices-height) }
-.undoable button { scroll-margin-bottom: calc(var(--notices-height) + 1rem) }
+/* A pile of notices (notices.css) lies over the last cards, so there's room to scroll those clear. */
+.under-pile #repertoire { padding-bottom: var(--pile-height) }
+.under-pile button { scroll-margin-bottom: calc(var(--pile-height) + 1rem) }

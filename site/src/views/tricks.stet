@@ -1,17 +1,13 @@
 // The moves that the bird is practicing, and the ones that it has learned.
 import icons { Icon }
-import widgets/dialog
-import widgets/toasts
 import ../perch
 import ../picture/cockatoo { Cockatoo }
 import ../picture/pose
-import ../rules/memory { Forgotten }
 import ../rules/moves { Move }
 import ../rules/names { describe }
 import ../saved
 import ./billing { BeatDots }
-
-const undo_seconds = 15
+import ./forgetting
 
 // The bird changes at every frame, so the cards follow only these parts of it.
 live current_move = perch.bird.dance?.move
@@ -22,7 +18,7 @@ pub view Tricks() {
   live practicing = saved.memory.practicing()
   live repertoire = saved.memory.repertoire()
 
-  <div class="tricks" class.undoable={offer_undo.running} tabindex="-1">
+  <div class="tricks" class.under-pile={forgetting.is_undo_on_offer} tabindex="-1">
     if not @practicing.is_empty() {
       <h2>"Practicing " <small>"{@practicing.size} to sleep on"</small></h2>
       <ul id="practicing">
@@ -72,7 +68,7 @@ view Card(move: Move) {
         class="ghost icon small"
         aria-label="Forget {@name}"
         data-tip="Forget it"
-        on.click={ask_to_forget(move)}
+        on.click={forgetting.ask_to_forget(move)}
       >
         <Icon name={icons.x}/>
       </button>
@@ -83,29 +79,4 @@ view Card(move: Move) {
 fn facts(move: Move) -> Text {
   limit = move.top_tempo().map(tempo => " · up to {tempo} bpm") else ""
   "{move.beats()} beats · ♥ {saved.memory.cheers_for(move)}{limit}"
-}
-
-action ask_to_forget(move: Move) {
-  skip if running
-
-  detail = "The move and its applause will go. You'll have {undo_seconds} seconds to undo that."
-  if await dialog.confirm(
-    "Forget the {saved.memory.name_of(move)}?",
-    detail: detail,
-    accept: "Forget it",
-    is_destructive: true,
-  ) {
-    // Another tab may have forgotten it while the question was open.
-    forgotten = saved.forget(move) else return
-    offer_undo(take forgotten)
-  }
-}
-
-action offer_undo(take forgotten: Forgotten) {
-  overlap if running
-
-  notice = "{saved.name} forgot the {forgotten.trick.name}."
-  if await toasts.show_with_button(notice, "Undo", duration: 1s * undo_seconds) {
-    saved.undo_forget(forgotten)
-  }
 }
