@@ -2,21 +2,20 @@
 import icons { Icon }
 import ../drums { Drum }
 import ../perch
+import ./any_finger_button { AnyFingerButton }
 
 pub view Pads() {
   <div class="pads">
     for drum in Drum.all { <Pad drum={drum}/> }
-    // A finger makes no click while another is on a drum.
-    <button
+    <AnyFingerButton
       class="plain pad applause"
       class.deserved={perch.bird.spotlight?.is_applauded == false}
       aria-label="Applaud"
-      on.pointerup={if event.touch { perch.applaud() }}
-      on.click={if not event.touch { perch.applaud() }}
+      on.press={perch.applaud()}
     >
       <strong><Icon name={icons.heart}/>"Applaud"</strong>
       <kbd>"Space"</kbd>
-    </button>
+    </AnyFingerButton>
     <button class="plain pad nap" aria-label="Nap" on.click={perch.nap()}>
       <strong><Icon name={icons.moon}/>"Nap"</strong>
       <small>

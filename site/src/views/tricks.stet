@@ -6,6 +6,7 @@ import ../picture/pose
 import ../rules/moves { Move }
 import ../rules/names { describe }
 import ../saved
+import ./any_finger_button { AnyFingerButton }
 import ./billing { BeatDots }
 import ./forgetting
 
@@ -53,17 +54,15 @@ view Card(move: Move) {
       if @boredom.is_bored_of(move) { <p class="stale">"Bored of this for now"</p> }
     </div>
     <div class="buttons">
-      // A finger makes no click while another is on a drum.
-      <button
+      <AnyFingerButton
         class="ghost icon small"
         class.requested={@request == move}
         aria-label="Ask for {@name}"
         data-tip="Ask for it next"
-        on.pointerup={if event.touch { perch.ask_for(move) }}
-        on.click={if not event.touch { perch.ask_for(move) }}
+        on.press={perch.ask_for(move)}
       >
         <Icon name={icons.play}/>
-      </button>
+      </AnyFingerButton>
       <button
         class="ghost icon small"
         aria-label="Forget {@name}"
