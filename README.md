@@ -1,140 +1,170 @@
 # Dancing With a Cockatoo
 
-Tap rhythms for a cockatoo that finds the beat, invents moves, and develops a style from what you applaud. Every sound is synthesized in the page. It's written in Stet, whose pages are experimental, and has been tried only in Chromium.
+This is a web page on which you raise a dancing cockatoo. You tap rhythms, and the bird finds the beat, invents moves, and learns the ones that you applaud. After a few visits it has a style of its own, and a repertoire to perform over the jukebox's tunes. Every sound is synthesized in the page.
 
-    stet run --watch    # serves it, and prints the address
-    stet test
-    stet prove
+## Your first visit
 
-## How to play
+With Stet installed, run this in the project's folder, and open the address that it prints:
 
-- **Drum** on the letter keys of any alphabet, or on the pads. Four even taps are enough, from 50 to 200 beats a minute, unless it still has a swing in mind: three seconds after a swing at 100, taps 400 ms apart need a fifth. The bird lets go of the pulse after 2.6 seconds of silence, or if it keeps hearing fewer than four taps in five seconds, and then it stops at once, even in mid-beat. The strip under the stage shows what the bird heard, and where it expects the next beats, with the ones marked. Beside that is each part's pace, including the wings' once it has found them.
-- **Drum a count** by striking the Boom on the first beat of each bar, the one, and other drums on the rest. Boom Tak is in 2, Boom Tak Tak is in 3, and Boom Tak Dum Tak is in 4, and the stage says which. **The bird knows a bar only by its Boom,** so no accent, melody or other drum gives it a count.
-- **Applaud** with Space, to keep a move. Since Space is taken, Enter presses the button that has the focus. Applause counts once for each performance. It goes to the previous move for the first 0.6 seconds of a new one, and may come up to 5 seconds late.
-- **Let it nap,** once it has danced 16 beats, and the two most applauded new moves stick. A drum that's struck in the nap, or a tune that's started in it, spoils it if it's heard after the first of its six seconds, even if Nap is pressed again. A tune that was stopped by the nap, or before it, never does, however much the speaker lags. Half an hour without dancing, timed to within 10 seconds, makes them all stick, and starts a new visit. With three moves learned, it finds its wings.
-- **Play a tune,** and it performs mostly from its repertoire. Move the tempo yourself, or leave that to the Sly DJ. If the tempo rises past what the body can do, a late move is stretched to land on the beat, so a four-beat move may take five. A tune waits while its tab is hidden, or the browser has suspended its audio. It stays steady however large the audio's buffer is, since small errors of the audio's clock are made up gradually, by 1% of the tempo at most.
-- **Ask for a move** from its card. The bird refuses if the music is too fast for it, or if it's bored, because that has been three of its last eight moves. If it has agreed, and the music then turns out to be too fast, it says so once, as it drops the request. It says nothing if the move has been forgotten, or if another has been asked for in its place.
-- **Forget a move** from its card. The page asks first, and then a notice offers Undo for 15 seconds. F8 takes the focus to the newest Undo.
+    stet run --watch
 
-The page fits screens from 320 pixels wide. A phone is best held upright, since on its side there's no room for both the bird and the pads.
+Your bird is called Biscuit until you rename it. It invents its moves at random, so yours will have another name than the one below.
 
-On a touch screen, only Applaud and Ask work while another finger is on a pad, apart from the pads themselves. A browser may allow no sound until a finger lifts, so the first drum can come then, as can the first after a phone call. A drum waits up to a second for the audio to start, or until another is struck, and waits so again as its finger lifts. Otherwise it stays silent for good, though the bird hears it.
+1. **Press F twice a second, and keep going.** The stage says "listening…". At the fourth tap it says "120 bpm", or whatever your tempo is, and "Keeping time".
+2. **Drum on.** Four beats later the stage says "Trying something new", and soon it asks "Like the Dizzy Karate Bow? Applaud to keep it."
+3. **Press Space to applaud.** The bird says "Pretty bird!", and the move gets a card under Practicing.
+4. **Drum on until Nap says "ready for one".** That takes about twenty taps in all.
+5. **Stop drumming, and click Nap.** The stage says "Shh! Biscuit is dreaming it over, and a drum would spoil it."
+6. **Wait six seconds.** A notice says "Biscuit learned the Dizzy Karate Bow!", and the card moves to Repertoire.
+
+Next, play a tune from the jukebox and move its tempo, or ask for your move from its card. You can also drum D J J, over and over, and the bird will count in 3.
+
+## What's proved and what's only tested
+
+`stet prove` checks the proofs, which cover every input. `stet test` runs the tests, which include the visit above.
+
+| Subject | Proved | Only tested |
+|-|-|-|
+| The beat | It goes only by sounds already played. | It finds the right beat. |
+| The count | With a count, moves begin only on a bar's first beat. | It hears which beat that is. |
+| Dancing | Each move fits its estimate of the tempo, and lasts whole beats. | It favors what you've applauded. |
+| Requests | In its turn, a kept move is danced, or refused for a reason. | The page speaks that reason. |
+| Applause | It's taken once for a performance. | It's saved exactly once. |
+| Rest | A nap rests the bird only if it runs its course. | Only naps and rests teach moves. |
+| Forgetting | The page asks first, and no other move changes. | One Undo changes the save once. |
+| Names | No two kept moves share one, and none changes. | A new name is the first free one. |
+| Saves | Every move that's read is kept. | Intact moves are read, and lost ones counted. |
+| The page | The bird and the speaker get each sound with the same time. | It looks right, fits the screen, and plays steadily. |
+
+The proofs are about calls that return, and don't rule out a panic. Those about the whole page also assume that it runs as Stet's model says. Stet's pages are experimental, and this one has been tried only in Chromium.
+
+## The exact rules
+
+A rule is only tested unless it's marked otherwise.
+
+### Finding the beat
+
+- The letter keys of any alphabet are drums, as the pads are.
+- Four even taps give the bird a pulse, from 50 to 200 beats a minute, unless it still has a swing in mind. Three seconds after a swing at 100, taps 400 ms apart need a fifth.
+- A surprise takes time to follow.
+- The bird lets go of the pulse after 2.6 seconds of silence, or if it keeps hearing fewer than four taps in five seconds. It then stops at once, even in mid-beat.
+- **Proved:** no note that's queued for later makes any difference to the bird. It's only moved on to the time of a frame that has come, and a sound leaves the queue just as it's played.
+- **Proved:** it makes up no sound, and shifts none in time. Silence can make it lose the pulse, but never gives it a different one.
 
 ### Swing
 
-From 70 to 180 beats a minute, when sounds come long, short, long, short, and the long gap is twice the short, each pair is one beat, which begins with the long gap. The Booms then count as usual.
+A swing goes long, short, long, short, with the long gap twice the short.
 
-- It takes six such beats in a row to notice a swing, with each gap right to within 36 ms, and about two more to change the bird's mind. Until then it may have another tempo. With strokes that are up to 15 ms early or late, its tempo may be 2 beats a minute out.
+- From 70 to 180 beats a minute, each pair is one beat, which begins with the long gap, and the Booms count as usual. The range has slack to 69 and 187. Anything slower is no swing, so a waltz with a rest on its second beat stays in 3.
+- It takes six such beats in a row to notice a swing, with each gap right to within 36 ms, and about two more to change the bird's mind. Until then it may have another tempo.
 - A missed or stray stroke doesn't end a swing. That takes five seconds without three swung beats in a row.
-- The rule goes by the gaps alone, so it holds even if the drummer meant something else, such as bars of 3 that are each split into two swung halves.
-- The range has a little slack, to 69 and 187. Anything slower is no swing, so a waltz with a rest on its second beat stays in 3.
-- Other uneven rhythms have no rule, and may be misheard. Straight half beats that are drummed at 100 beats a minute or slower are taken for beats, which doubles the tempo.
+- **Limit:** with strokes up to 15 ms early or late, the tempo may be 2 beats a minute out.
+- **Limit:** the rule goes by the gaps alone, even if you meant something else, such as bars of 3 that are each split into two swung halves.
+- **Limit:** other uneven rhythms may be misheard. Straight half beats at 100 beats a minute or slower are taken for beats, which doubles the tempo.
 
 ### Counting
 
-- Only a Boom within a sixth of a beat of one of the bird's beats counts, even if another sound comes with it. Any other is ignored, and so are those from before it found the pulse. Two on the same beat count as one.
-- Three Booms in a row that are evenly spaced, 2, 3 or 4 beats apart, give it that count, and the latest is a one. While it has a count, it takes four to give it another, or to move the one.
-- It drops the count when two ones in a row have passed with no Boom on them, whatever came between. That's a sixth of a beat after the second. The Booms that it has heard still go toward a new count, so if the Boom just moves to another beat of the bar, it drops the count and then has it again by the third.
-- It drops both the count and those Booms when it loses the pulse, trades it for another, or lies down. The count isn't saved.
-- It counts the tunes by ear too, since their bass drum is the Boom. The Reggae and the Boogie are in 4, the Waltz in 3 and the Galop in 2.
+The count is the number of beats in a bar, and the one is the first of them. Strike the Boom on the one, and other drums on the rest. Boom Tak is in 2, Boom Tak Tak is in 3, and Boom Tak Dum Tak is in 4.
 
-### Dancing to the count
+- **Proved:** only a Boom that has been played can give the bird a count, or change it, and no accent, melody or other drum. A tune's Boom is its bass drum. The same sounds give the same count whether or not they're a tune, and whatever the bird has learned.
+- **Proved:** a Boom counts just if it's within a sixth of a beat of one of the bird's beats, and two on the same beat count as one.
+- **Proved:** three Booms in a row that are evenly spaced, 2, 3 or 4 beats apart, give it that count, and the latest is a one. While it has a count, it takes four to give it another, or to move the one.
+- **Proved:** it drops the count when two ones in a row have passed with no Boom on them, whatever came between, but keeps the Booms that it has heard. It drops those too when it loses the pulse, trades it for another, or lies down.
+- Putting those pieces together is only tested. That covers which beat a Boom belongs to as the pulse is nudged, that a one has passed a sixth of a beat after it, and that a Boom is heard when another sound comes with it. Booms from before the bird found the pulse are ignored. If the Boom just moves to another beat of the bar, the bird drops the count, and has it again by the third.
+- The stage shows the count. The Reggae and the Boogie are in 4, the Waltz in 3 and the Galop in 2.
 
-- Every move begins on a one, and until then the bird keeps time, for as few beats as that takes. Keeping time earns no applause, and has no part in boredom.
-- After a move that it hasn't learned, it keeps time for at least three beats, and on to the next one. With no count that pause is four beats, and one in which the count is lost lasts at least four.
-- A request begins on the first one at which no move is under way, even within that pause. Its light stays on until then, and that's when it's refused if it has become too fast or boring.
-- It invents only moves that last whole bars. In 3 their steps last 1, 2 or 3 beats, and otherwise 1, 2 or 4. A part may take all three beats of a step for one cycle of its gesture, out and back, which the strip calls waltz time.
-- Any kept move can be danced to any count, or to none, but it favors those that last whole bars. That doesn't change how often it invents.
+### Dancing
 
-### Undoing a Forget
+A move is a few steps, in which each part of the body repeats a gesture. A cycle is one gesture, out and back, and the table in body.stet gives the time that each needs. Between moves the bird keeps time, which it can always do.
 
-- A move is forgotten, and saved so, as soon as you confirm. Each Forget has its own notice, in that tab alone, and they can be undone in any order. A notice stays longer while it's pointed at or has the focus, and goes when it's used or dismissed, or the page is reloaded. If another tab forgot the move while the question was open, only that tab has a notice. Notices that pile up can be scrolled.
-- Undo brings the move back to the top of its list as it was when it was forgotten: with its name and applause, and learned or still being practiced. That's saved at once. No other move changes, and the bird takes no notice.
-- If another move has taken its name meanwhile, that one keeps it, and the move that comes back takes the first that's free.
-- If the move itself has been applauded meanwhile, and so is kept again, it keeps the name that it has now. The old applause is added to the new, and it's learned if it was then or is now. That way Undo renames nothing that's kept, and loses no applause.
+- **Proved:** it starts only moves that fit the tempo that it then estimates. Each part takes the pace that then strains it least, and fills each step with whole cycles. No cycle is rushed, however the tempo changes.
+- **Proved:** a move has from 1 to 12 whole beats. The bird goes through them with no gap, and just after the last it begins another move, or keeps time. Only losing the pulse, a nap, or a page that's 1.2 seconds late for a beat can cut a move short. No change of count does.
+- **Proved:** each beat ends on the predicted one that's nearest to a period after its start, or as soon afterward as the body can. A move's last beat is stretched to end on one that was predicted as that beat began. So while the predicted pulse stays the same, a bird that's on the beat stays exactly on it, and its moves last whole beats of that pulse. If the tempo rises, a four-beat move may take five, and the music itself may differ from the prediction.
+- **Proved:** with a count, each move begins within half a beat of what the bird takes for a one. Each spell of keeping time stops when a one comes, even in mid-cycle, though another may follow.
+- **Proved:** after a move that it hasn't learned, it pauses. Only a request begins before it has kept time for three beats, or for four if it then has no count.
+- It begins a move as soon as it may, and is soon back on the one after a change of tempo.
+- **Proved:** a move that's invented for a count lasts whole bars of it. Its steps last 1, 2 or 3 beats in 3, and otherwise 1, 2 or 4.
+- **Checked as it runs:** if an idea for a move is too fast or boring, the bird just keeps time.
+- Its ideas do pass that check, and are for the count that it has heard. It does invent three-beat steps, and a part may take all three for one cycle, which is called waltz time. The least strain is at the pace that's nearest to a part's own speed.
+- Applause pulls on its new inventions. To a tune it performs mostly from its repertoire, and more so than to drums.
+- Any kept move can be danced to any count, or to none, but the bird favors those that last whole bars. That doesn't change how often it invents.
 
-### Names and saves
+### Boredom and requests
 
-A move's usual name is worked out from its steps. If a kept move already has that, it takes the first that's free of that name with " No. 2", " No. 3" and so on, and has it until it's forgotten. An experiment goes by the name that it would be kept under. A move that was saved with no name, as in an older save, or with that of an earlier move, is named in that way as it's read, in the order in which the moves were kept.
+- **Proved:** the bird never begins a move that has been three of its last eight since its boredom was cleared. Keeping time has no part in boredom.
+- **Proved:** when you ask for a move, the bird refuses if the music is too fast for it, or if it's bored of it. A request that's waiting is replaced just if the bird agrees.
+- **Proved:** a request's turn comes when a move or a spell of keeping time ends, or with a count on the first one at which no move is under way, even within a pause. If it has become too fast or boring by then, the bird gives that reason once, as it drops it. Otherwise it's danced, unless the move has been forgotten.
+- A request's light stays on until its turn, even through a nap. The page speaks each refusal, but says nothing of a request that was replaced, or whose move was forgotten.
 
-The bird's name, moves and visits are saved in the browser. Its boredom and tiredness aren't. A version of the page from before it could count would take a move with a three-beat step for a damaged one. A browser that's killed can lose the last minute of saves, and if two tabs save within a few milliseconds, one change may be lost.
+### Applause and rest
 
-If a save is damaged, only the moves that can't be read are left out, and none is repaired. A move that repeats an earlier one counts as damaged, and so does one with a misspelled field in its steps, applause or learning. A notice says how many moves were lost, or that none was, and stays until it's dismissed. If the damage isn't within the list of moves, as when a save is cut off, the notice says that it couldn't be read, and the page opens with a new bird. Either way, the next save keeps the old text under the key "cockatoo.unread", which nothing restores, and after that the notice doesn't return. Damage that leaves a move readable, such as a changed count, goes unnoticed.
+Applause keeps a move, which the bird then practices until rest teaches it.
 
-**Lost moves are counted by what's left of them.** Each move is saved with one "steps", "name", "cheers" and "is_learned", so the text that can't be read counts as many moves as it has of whichever is commonest. Something with none of them that stands between two commas counts as one move, and so does a repeat, unless it's an exact copy. Stray commas count as none. The limit is that a move that's gone without a trace isn't counted, even if the notice then says that none was lost, and the start of one move joined to the end of another counts as one. Junk that was added in a place of its own counts as a move that it replaced.
+- **Proved:** the bird takes applause once for a performance, and never for keeping time. It goes to the previous move for the first 0.6 seconds of a new one, and may come up to 5 seconds late. The page saves it for no other move.
+- **Proved:** applause adds one to its move's tally, up to 999,999, changes no other move, and teaches nothing.
+- Earned applause is saved exactly once, and cures neither boredom nor tiredness.
+- The bird will nap once it has danced 16 beats. A nap stops the tune. Pressing Nap again doesn't restart the nap, or keep a new tune's notes from spoiling it.
+- **Proved:** a nap rests the bird only if it lasts its six seconds. Any drum or note that reaches the bird after the first second spoils it, unless that was already on its way when the nap began.
+- A tune that was stopped by the nap, or before it, never spoils it, however much the speaker lags.
+- **Proved:** a nap teaches the most applauded of the moves being practiced, and a full rest teaches them all. Each reports just the moves that it taught, and adds no applause.
+- A nap teaches two moves at most. Which of them wins a tie is only tested. A full rest is half an hour without dancing, timed to within 10 seconds, and starts a new visit. Nothing else teaches a move.
+- With three moves learned, the bird finds its wings.
 
-## The rules that it keeps
+### Forgetting and Undo
 
-The proofs are about calls that return, and don't rule out a panic. Those about the whole page also assume that it runs as Stet's experimental model says. The times that "How to play" gives are only tested, and so are the 16 beats before a nap and the two moves that it teaches.
+- **Proved:** of the changes that the memory allows, only forgetting loses a move or its applause. That leaves the other moves alone, and the page asks first.
+- The move that it asked about is forgotten, and saved so, as soon as you confirm. The page never replaces the whole memory, unless the save is damaged.
+- Each Forget has its own notice, in that tab alone, which offers Undo for 15 seconds. If another tab forgot the move while the question was open, only that tab has one. Forgets can be undone in any order, and notices that pile up can be scrolled.
+- A notice stays longer while it's pointed at or has the focus, and goes when it's used or dismissed, or the page is reloaded.
+- **Proved:** Undo brings back only a move that was kept and then forgotten, and only after a notice's button has been pressed. The compiler checks that each Undo has a Forget of its own.
+- **Proved:** the move comes back as the newest, and every other stays just as it is, in the same order. It has the name, applause and learning that it had, unless its name has been taken, or it has been applauded and so kept again. Then it has the applause of both times and no more, up to 999,999, and is learned just if it was then or is now.
+- Undo changes the newest save at once, and just once, and other tabs see that. The card returns to the top of its list, and the bird takes no notice.
 
-**It predicts beats only from sounds already played.** A tune's notes are queued a quarter of a second early, and earlier if the speaker lags, so there's a future to peek at.
-- Proved of the whole page: each sound is queued for the bird with the time that the speaker was given, and the bird is only moved on to the time of a frame that has come.
-- Proved: nothing that's queued for later makes any difference to the bird, and a sound leaves the queue just as it's played. The bird makes up no sound, and shifts none in time. Silence can make it lose the pulse, but never gives it a different one.
-- Only tested: that it finds the right pulse, swung or not, that a surprise takes time to follow, and when it lets a pulse go.
-- Only tested: that every note is queued, that taps and frames have the right times, and that the speaker sounds a tune steadily, with each note at the time that the bird was given. So is when a drum sounds if the audio wasn't running. The tests of both use a model of Chromium's audio.
-- Nothing checks that the browser reports its lag truly, or the few lines that copy that report from it and hand it the notes. If it doesn't say which sound is being heard, a note can be half a buffer out. The bird still hears the notes that were already queued when the audio was suspended, and it hears a tap as it's made, however late the speaker is.
+### Names
 
-**It chooses moves that its body can finish at the estimated tempo.** The time that each gesture needs is given by the table in body.stet.
-- Proved: it starts only moves that fit its estimate at that moment. However the tempo then changes, no cycle is rushed, and each step is filled with whole cycles. Each part takes the pace that strained it least when the move was chosen. Keeping time may stop in mid-cycle, when a count that's new brings the one sooner.
-- Proved: a move that's invented for a count lasts whole bars of it. It has no step of four beats in 3, and none of three otherwise.
-- Checked as it runs: each idea for a move is checked as it's chosen, and the bird just keeps time if one fails.
-- Only tested: that it invents for the count that it has heard, that its ideas pass that check, that it does invent three-beat steps, that it favors kept moves of whole bars, that the least strain is the nearest to a part's own speed, that the drawing follows the pace, and the top tempo on each card.
+- **Proved:** no two kept moves share a name, whatever the save says. No change to the memory renames a move that's still kept, not even Undo. An experiment goes by the name that it would be kept under.
+- **Proved:** a move that's read from a save keeps its saved name, unless the save gives that to another move too.
+- A move's usual name is worked out from its steps. If a kept move has that already, it takes the first that's free of that name with " No. 2", " No. 3" and so on.
+- A move whose name was taken before its Undo is named anew in that way. So is one that was saved with no name, as in an older save, or with that of an earlier move. Those are named as they're read, in the order in which they were kept.
 
-**Every learned move lasts a whole number of beats.**
-- Proved: a move has from 1 to 12 whole beats. The bird goes through them one at a time, with no gap, and just after the last it begins another move, or keeps time. Only losing the pulse, a nap, or a page that's 1.2 seconds late for a beat can cut a move short.
-- Proved: each beat ends on the predicted one that's nearest to a period after its start, or if the body can't make that, as soon afterward as it can. So while the predicted pulse stays the same, a bird that's on the beat stays exactly on it.
-- Proved: however the tempo has changed, a move's last beat ends on one that the bird predicted as that beat began. So if the move began on a beat of that same pulse, it lasts a whole number of them. The music itself may differ from the prediction.
-- Checked as it runs, and tested: a saved move with a fraction of a beat is refused.
+### Saves
 
-**While it has a count, the bird begins a move only on a beat that it then takes for a one.**
-- Proved: each move begins within half a beat of what the bird takes for a one. Each spell of keeping time stops when a one comes, though another may follow.
-- Proved: after a move that it hasn't learned, only a request begins before it has kept time for three beats, or for four with no count.
-- Proved: finding, changing or losing a count never cuts a move short. Losing the pulse and lying down still do, and the count goes with them.
-- Only tested: that its ones are the beats with the Boom, that it does begin a move on the first one that it may, and how soon it's back on the one after a change of tempo.
+- The bird's name, its visits, and its moves with their names are saved in the browser. Its count, boredom and tiredness aren't.
+- If a save is damaged, only the moves that can't be read are left out, none is repaired, and the others keep their order. A move counts as damaged if it repeats an earlier one, has a fraction of a beat, or has a misspelled field in its steps, applause or learning. That's checked each time that a save is read.
+- **Proved:** every move that was read is kept, with its applause and whether it's learned. Of two entries for one move, that's the first.
+- A notice says how many moves were lost, or that none was, and stays until it's dismissed. If the damage isn't within the list of moves, as when a save is cut off, it says that the save couldn't be read, and the page opens with a new bird.
+- Either way, the next save keeps the old text under the key "cockatoo.unread", which nothing restores, and the notice doesn't return.
+- Each move is saved with one "steps", "name", "cheers" and "is_learned", so the text that can't be read counts as many lost moves as it has of whichever is commonest. Something with none of them that stands between two commas counts as one, and so does a repeat, unless it's an exact copy. Stray commas count as none.
+- **Limit:** a move that's gone without a trace isn't counted, even if the notice then says that none was lost. The start of one move joined to the end of another counts as one, and so does junk that was added in a place of its own.
+- **Limit:** damage that leaves a move readable, such as a changed number, goes unnoticed. A save that's no longer JSON is taken apart by how the page spells it, which doesn't work if it has also been laid out anew.
+- **Limit:** a browser that's killed can lose the last minute of saves, and if two tabs save within a few milliseconds, one change may be lost. A version of the page from before it could count would take a move with a three-beat step for a damaged one.
 
-**The count comes only from sounds already played, and never from knowing the tune.**
-- Proved: only a Boom that has been played can give it a count, or change it. The same sounds give the same count whether or not they're a tune, and whatever the bird has learned. A note reaches it as a Boom just if it's the bass drum.
-- Proved, piece by piece: a Boom is counted just if it's within a sixth of a beat. Given the beats that had one, three that are evenly spaced give the count, it takes four to change it, and it's dropped once two ones have passed without one. A pulse that's found afresh has no count, and nor has a bird that has just lain down.
-- Only tested: putting those pieces together. That's which beat a Boom belongs to as the pulse is nudged, when a one has passed, that a Boom is heard when another sound comes with it, and the count of each tune.
+### The page and its sound
 
-**Applause preserves, repetition bores, and rest makes things stick.**
-- Proved: applause goes to the latest move that there's been time to react to, and the bird takes it once for a performance. The page saves it for no other move. It adds one to that move's count, up to 999,999, changes no other move, and teaches nothing.
-- Proved: the bird never begins a move that has been three of its last eight since its boredom was cleared. It can always just keep time, which earns no applause and has no part in boredom.
-- Proved: when a move ends, the bird grants a waiting request, unless that's too fast, boring or forgotten. With a count, it waits for the first one at which no move is under way. If the request has become too fast or boring, it gives that reason once, as it drops it.
-- Proved: a nap rests the bird only if it runs its course, and any drum or note that reaches the bird after the first second ends it, unless it was already on its way when the nap began. Such a sound never ends it. A nap teaches the most applauded of the moves being practiced, and a full rest teaches every kept move. Each reports just the moves that it taught, and adds no applause.
-- Proved: of the changes that the memory allows, only forgetting loses a move or its applause. That leaves the other moves alone, and the page asks first.
-- Only tested: that the page speaks a refusal, saves earned applause exactly once, stops the tune for a nap, teaches moves only after a whole nap or a rest, and forgets the move that it asked about.
-- Only tested: which move wins a tie, the pull of applause on new inventions, and that a tune gets more of the repertoire than drums do. So are noticing a rest, saving, and that the page never replaces the whole memory, unless the save is damaged.
-- Only tested: that applause on the page clears neither boredom nor tiredness, and that a waiting request outlasts a nap.
-
-**Undo brings back only a move that was forgotten, and only once. It never changes or loses another move.**
-- Proved: forgetting hands over the move just as it was kept, and nothing if it wasn't. The page undoes only after a notice's button has been pressed.
-- Checked by the compiler: each Undo needs a Forget of its own.
-- Proved: Undo makes that move the newest, and leaves every other just as it is, in the same order. The move is just as it was, unless it has been kept again or its name has been taken. Even then it has the applause of both times and no more, up to 999,999, and is learned just if it was then or is now.
-- Only tested: that one Undo changes the save just once, so that the applause isn't doubled. So are the notice and how long it stays, that a move whose name was taken gets the first free one, that the bird takes no notice, and that Undo changes the newest save, which other tabs then see.
-
-**A move that can be read is never lost because another one is damaged.**
-- Proved: every move that was read from the save is kept, with its applause and whether it's learned. Of two entries for one move, that's the first.
-- Only tested: taking the save apart and reading each move, their order, the count of those lost, the notice, and keeping the old text aside. A save that's no longer JSON is taken apart by how the page spells it, so that doesn't work if it has also been laid out anew.
-
-**No two kept moves have the same name, and a kept move's name never changes.**
-- Proved: no two kept moves share a name, whatever the save says. No change to the memory renames a move that's still kept, and an experiment is kept under the name that it had just before. A move that was read from a save keeps its saved name, unless the save gives that to another move too.
-- Only tested: that a new name is the first free one, the order in which an older save is named, and that names are written to the save.
-
-What the page shows is only tested, and whether it fits is measured in one set of fonts. The sounds are tested for level and pitch, but nobody has judged them by ear.
+- The strip under the stage shows what the bird heard, and where it expects the next beats, with the ones marked. Beside that is each part's pace, which the drawing follows, including the wings' once it has found them. A card gives its move's top tempo.
+- Since Space applauds, Enter presses the button that has the focus. F8 takes the focus to the newest Undo.
+- The page fits screens from 320 pixels wide, as measured in one set of fonts.
+- A tune starts at its own tempo, which you or the Sly DJ can move while it plays. It waits while its tab is hidden, or the browser has suspended its audio.
+- **Proved:** each sound is queued for the bird with the time that the speaker got.
+- Every note is queued, a quarter of a second early, or earlier if the speaker lags, and taps and frames have the right times. The speaker sounds each note at the time that the bird has, and stays steady however large its buffer is. Small errors of the audio's clock are made up gradually, by 1% of the tempo at most.
+- A browser may allow no sound until a finger lifts, so the first drum can come then, as can the first after a phone call. A drum waits up to a second for the audio to start, or until another is struck, and waits so again as its finger lifts. Otherwise it stays silent for good, though the bird hears it.
+- **Limit:** a phone is best held upright, since on its side there's no room for both the bird and the pads. While a finger is on a pad, another can press only the pads, Applaud and Ask.
+- **Limit:** the drawing jumps into and out of a shuffle.
+- **Limit:** the bird still hears the notes that were already queued when the audio was suspended, and it hears a tap as it's made, however late the speaker is. If the browser doesn't say which sound is being heard, a note can be half a buffer out.
+- **Limit:** the tests of when notes sound use a model of Chromium's audio. Nothing checks that the browser reports its lag truly, or the few lines that copy that report and hand it the notes. The sounds are tested for level and pitch, but nobody has judged them by ear.
 
 ## The code
 
-It's all in site/src.
+It's all in site/src. The code calls keeping time a `groove`, and a kept move a `Trick`, whose applause is its `cheers`.
 
-| | |
+| Folder | What's there |
 |-|-|
-| rules/ | The bird's ear, swing, count, body, memory and choices, and the reading of a save, with the claims. It has no vars or views. Start at bird.stet. |
-| music/ | The synthesizer, the scores, the band, the speaker, and the air that carries each note to the bird |
-| picture/ | Poses, the cockatoo and the scenery |
-| views/ | The panels and controls |
-| The top | The page's state. perch.stet has the frame loop, and app.stet the claims about the whole page. |
+| rules/ | These are the rules and their claims, with no vars or views. Start at bird.stet, which puts together the ear, the flow of beats, the pause, requests, the spotlight and the nap. memory.stet has what's saved, and salvage.stet reads it back. |
+| music/ | The band plays the scores, and the air carries each note to the bird. A note is also given to the `Speaker` port, whose real provider passes it to the `AudioDevice` port. |
+| picture/ | This draws the poses, the cockatoo and the scenery. |
+| views/ | These are the panels and controls. |
+| The top | This has the page's state. perch.stet has the frame loop, and app.stet the claims about the whole page. |
 
-In the code, keeping time is a `groove`, and a kept move is a `Trick`.
+The page tests share visitor.tests, and those of whether things fit are in layout.tests. Keep a spec function or a slow model apart from the code that it checks, however alike they look.
 
-It uses Stet's look, icons, dialog, toasts, tooltips and shortcuts. It leaves out data_table and sortable, since the moves are picture cards with no columns to compare or order to set, and tabs, since it helps to see both lists as a move passes from one to the other. It also leaves out the shortcuts' help sheet, which would list 26 drum keys.
+The page uses Stet's look, icons, dialog, toasts, tooltips and shortcuts. It leaves out data_table and sortable, since the moves are picture cards with no columns to compare or order to set, and tabs, since it helps to see both lists as a move passes from one to the other. It also leaves out the shortcuts' help sheet, which would list 26 drum keys.
